@@ -1,0 +1,73 @@
+// The truck's energy model, and how much hidden climbing keeps an estimate from being too hopeful.
+import ./terrain { Terrain }
+
+pub const max_rate = 100_000_000
+
+// In milliwatt-hours.
+pub type Rate = Int where 0 <= it <= max_rate
+
+// `flat` is spent on each kilometre and `climb` on each metre gained. `regen` is recovered from
+// each metre lost.
+pub data Truck { flat: Rate, climb: Rate, regen: Rate } where regen < climb
+
+// The model itself, in nanowatt-hours. It's negative if the drive charges the battery.
+pub spec fn model_energy(truck: Truck, length: Int, climb: Int, descent: Int) -> Int {
+  truck.flat * length + 1000 * (truck.climb * climb - truck.regen * descent)
+}
+
+// Whether `coded` with these hills added costs at least as much as `surveyed`, in both directions.
+pub spec fn covers(truck: Truck, coded: Terrain, hills: Int, surveyed: Terrain) -> Bool {
+  model_energy(truck, coded.length, coded.climb + hills, coded.descent + hills)
+      >= model_energy(truck, surveyed.length, surveyed.climb, surveyed.descent)
+    and model_energy(truck, coded.length, coded.descent + hills, coded.climb + hills)
+      >= model_energy(truck, surveyed.length, surveyed.descent, surveyed.climb)
+}
+
+// Returns the energy that the drive takes, in nanowatt-hours.
+pub fn Truck.energy(self, drive: Terrain) -> i128 {
+  claim result == model_energy(self, drive.length, drive.climb, drive.descent)
+
+  slopes = i128(@climb) * drive.climb - i128(@regen) * drive.descent
+  i128(@flat) * drive.length + 1000 * slopes
+}
+
+// Returns the fewest steps of hidden climbing that make `coded` cost as much as `surveyed`, both
+// ways.
+//
+// That can be more than the climbing that was smoothed away. Rounding a junction tilts the road,
+// which makes one direction cheaper, and a hill only costs the part of its climb that isn't
+// recovered.
+pub fn Truck.hidden_steps_needed(self, coded: Terrain, surveyed: Terrain, step: Int) -> Int {
+  require coded.length == surveyed.length, step > 0
+  claim result >= 0 and covers(self, coded, result * step, surveyed)
+  claim result == 0 or not covers(self, coded, (result - 1) * step, surveyed)
+
+  forward = @energy(surveyed) - @energy(coded)
+  backward = @energy(surveyed.reversed()) - @energy(coded.reversed())
+  shortfall = max(forward, backward)
+  if shortfall <= 0 { return 0 }
+
+  energy_per_step = 1000 * i128(@climb - @regen) * step
+  Int((shortfall + energy_per_step - 1) / energy_per_step)
+}
+
+// Whatever the rates are, a road that costs enough in both directions has lost none of its
+// climbing.
+pub proof fn covering_keeps_the_climbing(
+  truck: Truck,
+  coded: Terrain,
+  hills: Int,
+  surveyed: Terrain,
+) {
+  require coded.length == surveyed.length, covers(truck, coded, hills, surveyed)
+  claim coded.climb + hills >= surveyed.climb and coded.descent + hills >= surveyed.descent
+
+  spec extra_climb = coded.climb + hills - surveyed.climb
+  spec extra_descent = coded.descent + hills - surveyed.descent
+  neither_is_negative(truck.climb, truck.regen, extra_climb, extra_descent)
+}
+
+proof fn neither_is_negative(cost: Int, refund: Int, up: Int, down: Int) {
+  require 0 <= refund < cost, cost * up >= refund * down, cost * down >= refund * up
+  claim up >= 0 and down >= 0
+}

@@ -1,0 +1,82 @@
+// Points along a road, and how much a line through them climbs and descends.
+//
+// Every distance and height in the program is a whole number of millimetres, so nothing is rounded
+// by accident.
+
+// These limits are far beyond any real road. They let a point fit in 8 bytes, and a distance times
+// a difference of heights in an Int.
+pub const max_distance = 4_000_000_000
+pub const max_sample_height = 100_000_000
+
+pub type Distance = u32 where it <= max_distance
+
+// The range leaves room for a sample at the limit to be rounded outward.
+pub type Height = i32 where -2 * max_sample_height <= it <= 2 * max_sample_height
+
+// The distance is measured from the start of the road.
+pub data Point { distance: Distance, height: Height }
+
+// All that the energy model needs to know about a drive.
+pub data Terrain { length: Distance, climb: Int, descent: Int } where climb >= 0, descent >= 0
+
+pub spec fn total_climb(points: [Point]) -> Int {
+  claim result >= 0
+
+  if points.size < 2 { return 0 }
+  last = points.size - 1
+  total_climb(points[..last]) + max(points[last].height - points[last - 1].height, 0)
+}
+
+pub spec fn total_descent(points: [Point]) -> Int {
+  claim result >= 0
+
+  if points.size < 2 { return 0 }
+  last = points.size - 1
+  total_descent(points[..last]) + max(points[last - 1].height - points[last].height, 0)
+}
+
+// Measures the drive from the first point to the last, in straight lines between neighbors.
+pub fn Terrain.along(points: [Point]) -> Terrain {
+  require points.size > 0, points[0].distance <= points[points.size - 1].distance
+  claim result.length == points[points.size - 1].distance - points[0].distance
+  claim result.climb == total_climb(points) and result.descent == total_descent(points)
+  claim result.climb - result.descent == points[points.size - 1].height - points[0].height
+
+  var climb = 0
+  for i in 1..points.size {
+    invariant climb == total_climb(points[..i])
+    invariant climb - total_descent(points[..i]) == points[i - 1].height - points[0].height
+
+    climb += max(points[i].height - points[i - 1].height, 0)
+  }
+
+  first = points[0]
+  last = points[points.size - 1]
+  Terrain {
+    length: last.distance - first.distance,
+    climb,
+    descent: climb - (last.height - first.height),
+  }
+}
+
+// The same drive in the other direction.
+pub fn Terrain.reversed(self) -> Terrain {
+  Terrain { length: @length, climb: @descent, descent: @climb }
+}
+
+// The same drive with hills added, which go up by this much in all and come down again.
+pub fn Terrain.with_hills(self, hills: Int) -> Terrain {
+  require hills >= 0
+
+  Terrain { length: @length, climb: @climb + hills, descent: @descent + hills }
+}
+
+test "climbs and descents are added up separately" {
+  points = [(0, 50), (10, 80), (25, 70), (30, 70), (42, 75)].map(((distance, height)) => {
+    Point { distance: u32(distance), height: i32(height) }
+  })
+
+  expect Terrain.along(points) == Terrain { length: 42, climb: 35, descent: 10 }
+  expect Terrain.along(points).reversed() == Terrain { length: 42, climb: 10, descent: 35 }
+  expect Terrain.along(points[1..3]) == Terrain { length: 15, climb: 0, descent: 10 }
+}
