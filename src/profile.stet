@@ -1,0 +1,73 @@
+// One compressed road: its breakpoints, and the climbing that's hidden between them.
+import ./breakpoints { Ends, Precision }
+import ./energy { Truck, covers }
+import ./terrain { Point, Terrain, total_climb, total_descent }
+
+// `hidden[i]` is how far the road goes up, and comes down again, between points i and i + 1, beyond
+// what a straight line between them does.
+pub data Profile { points: List<Point>, hidden: List<Int> }
+  where points.size >= 2, hidden.size == points.size - 1
+
+pub fn Profile.start(self) -> Point { @points[0] }
+pub fn Profile.finish(self) -> Point { @points[@points.size - 1] }
+
+// The drive from start to finish, as the truck will estimate it.
+pub fn Profile.terrain(self) -> Terrain {
+  claim result.length == @finish().distance - @start().distance
+  claim result.climb == total_climb(@points) + @hidden.sum()
+  claim result.descent == total_descent(@points) + @hidden.sum()
+
+  Terrain.along(@points).with_hills(@hidden.sum())
+}
+
+pub fn compress(samples: [Point], ends: Ends, precision: Precision, truck: Truck) -> Profile {
+  require samples.size >= 2
+
+  // The road keeps its exact length, and ends at its junctions' heights.
+  claim result.start() == Point { distance: samples[0].distance, height: ends.start }
+  claim result.finish()
+    == Point { distance: samples[samples.size - 1].distance, height: ends.finish }
+
+  // It's no cheaper in either direction, and would be with a step less of hidden climbing.
+  claim covers(truck, Terrain.along(result.points), result.hidden.sum(), Terrain.along(samples))
+  claim result.hidden.sum() == 0
+    or not covers(
+      truck,
+      Terrain.along(result.points),
+      result.hidden.sum() - precision.step,
+      Terrain.along(samples),
+    )
+
+  chosen = breakpoints.choose(samples, ends, precision)
+  points = chosen.map(at => Point { ..samples[at], height: precision.height_at(samples, at, ends) })
+  steps = truck.hidden_steps_needed(Terrain.along(points), Terrain.along(samples), precision.step)
+  hidden = share_out(steps * precision.step, samples, chosen, points, precision.step)
+  Profile { points, hidden }
+}
+
+// Divides a road's hidden climbing among its spans, so that each hill is recorded where it is. What
+// was only added to make up for rounding goes to the last span.
+//
+// This works on running totals. Rounding up each span by itself would add a little for every span.
+fn share_out(total: Int, samples: [Point], chosen: [Int], points: [Point], step: Int) -> List<Int> {
+  require total >= 0, step > 0, points.size >= 2, chosen.size == points.size
+  claim result.size == points.size - 1 and result.sum() == total
+  claim every share in result { share >= 0 }
+
+  var shares = List<Int>(), given = 0, lost_climb = 0, lost_descent = 0
+  for span in 0..points.size - 2 {
+    invariant shares.size == span and shares.sum() == given and given <= total
+
+    surveyed = Terrain.along(samples[chosen[span]..chosen[span + 1] + 1])
+    coded = Terrain.along(points[span..span + 2])
+    lost_climb += surveyed.climb - coded.climb
+    lost_descent += surveyed.descent - coded.descent
+
+    due = (min(lost_climb, lost_descent).ceil_div(step) * step).clamp(given, total)
+    shares.push(due - given)
+    given = due
+  }
+
+  shares.push(total - given)
+  shares
+}
