@@ -1,0 +1,157 @@
+// Reads the height samples. Each line is one road, with its distances and heights in metres:
+//
+//   ROAD FROM TO DISTANCE:HEIGHT DISTANCE:HEIGHT …
+import parallel
+import ./terrain { Point, max_distance, max_sample_height }
+
+pub type Id = Int where it >= 0
+
+// `from` and `to` are the ids of junctions, and are the same for a road that's a loop.
+pub data Road { id: Id, from: Id, to: Id, samples: List<Point> } where samples.size >= 2
+
+pub table Problem | message: Str {
+  bad_id          | "expected the ids of a road and its two junctions, each from 0 to 2^63 - 1"
+  bad_sample      | "expected DISTANCE:HEIGHT, as in 25:103.4"
+  too_precise     | "a number can't be finer than a millimetre"
+  bad_distance    | "a distance has to be from 0 to 4000000 m"
+  bad_height      | "a height has to be from -100000 to 100000 m"
+  late_start      | "a road's first sample has to be at distance 0"
+  out_of_order    | "each sample has to be farther along than the one before"
+  too_few_samples | "a road needs a sample at each end"
+}
+
+pub data BadLine { line: Int, column: Int, problem: Problem }
+pub data RepeatedRoad { id: Id }
+
+BadLine is Shown {
+  fn text(self) -> Text { "line {@line}, column {@column}: {@problem.message}" }
+}
+
+RepeatedRoad is Shown {
+  fn text(self) -> Text { "road {@id} is given more than once" }
+}
+
+// Takes the input a batch of lines at a time, so that its text is never all in memory.
+pub type Parser { roads: List<Road> = [], lines_read: Int = 0 }
+
+pub fn Parser.new() -> Parser { Parser {} }
+
+// The batch has to end where a line does.
+pub fn Parser.add_lines(edit self, batch: [u8]) fails BadLine {
+  text = if @lines_read == 0 { batch.strip_prefix(byte_order_mark) else batch } else { batch }
+  lines = text.lines()
+  first_line = @lines_read + 1
+  parsed = parallel.filled_by(lines.size, i => parse_line(lines[i], first_line + i))
+  for road in take parsed {
+    if take road is some(found) { @roads.push(found) }
+  }
+
+  @lines_read += lines.size
+}
+
+// Returns the roads in order of their ids.
+pub fn Parser.finish(take self) -> List<Road> fails RepeatedRoad {
+  var roads = take @roads
+  roads.sort_by_int(road => road.id)
+  for i in 1..roads.size {
+    if roads[i].id == roads[i - 1].id { fail RepeatedRoad { id: roads[i].id } }
+  }
+
+  roads
+}
+
+const byte_order_mark: [u8] = [0xef, 0xbb, 0xbf]
+
+// Returns none for a line that's blank, or is only a comment.
+fn parse_line(line: [u8], number: Int) -> Road? fails BadLine {
+  var scanner = Scanner { text: line[..line.find_or_end('#')] }
+  if not scanner.start_word() { return none }
+  scanner.road() catch problem {
+    fail BadLine { line: number, column: scanner.word_start + 1, problem }
+  }
+}
+
+type Scanner { text: [u8], at: Size = 0, word_start: Size = 0 }
+
+fn Scanner.road(edit self) -> Road fails Problem {
+  id = @id()
+  from = @id()
+  to = @id()
+  var samples = List<Point>()
+  samples.reserve(@text.count(byte => byte == ':'))
+  while @start_word() {
+    sample = @sample()
+    if samples.last() is some(previous) {
+      if sample.distance <= previous.distance { fail :out_of_order }
+    } else if sample.distance != 0 {
+      fail :late_start
+    }
+
+    samples.push(sample)
+  }
+
+  if samples.size < 2 { fail :too_few_samples }
+  Road { id, from, to, samples }
+}
+
+fn Scanner.id(edit self) -> Id fails Problem {
+  _ = @start_word()
+  while not @is_at_word_end() { @at += 1 }
+  @text[@word_start..@at].parse_digits(10) else fail :bad_id
+}
+
+inline fn Scanner.sample(edit self) -> Point fails Problem {
+  distance = @millimetres(max_distance, :bad_distance)
+  if distance < 0 { fail :bad_distance }
+  if not @accept(':') { fail :bad_sample }
+  height = @millimetres(max_sample_height, :bad_height)
+  if not @is_at_word_end() { fail :bad_sample }
+  Point { distance: u32(distance), height: i32(height) }
+}
+
+// Reads a number of metres, exactly. It fails with `out_of_range` beyond the limit, on either side.
+inline fn Scanner.millimetres(edit self, limit: Int, out_of_range: Problem) -> Int fails Problem {
+  is_negative = @accept('-')
+  var metres = @digit() else fail :bad_sample
+  while @digit() is some(digit) {
+    metres = 10 * metres + digit
+    if metres > limit { fail out_of_range }
+  }
+
+  var size = 1000 * metres
+  if @accept('.') {
+    size += 100 * (@digit() else fail :bad_sample)
+    if @digit() is some(digit) { size += 10 * digit }
+    if @digit() is some(digit) { size += digit }
+    while @digit() is some(digit) {
+      if digit != 0 { fail :too_precise }
+    }
+  }
+
+  if size > limit { fail out_of_range }
+  if is_negative { -size } else { size }
+}
+
+inline fn Scanner.digit(edit self) -> Int? {
+  byte = try @text.get(@at)
+  if not byte.is_digit() { return none }
+  @at += 1
+  Int(byte - '0')
+}
+
+inline fn Scanner.accept(edit self, byte: u8) -> Bool {
+  if @text.get(@at) != byte { return false }
+  @at += 1
+  true
+}
+
+// Moves to the next word, and returns false if there's none.
+inline fn Scanner.start_word(edit self) -> Bool {
+  while @at < @text.size and is_blank(@text[@at]) { @at += 1 }
+  @word_start = @at
+  @at < @text.size
+}
+
+inline fn Scanner.is_at_word_end(self) -> Bool { @at >= @text.size or is_blank(@text[@at]) }
+
+inline fn is_blank(byte: u8) -> Bool { byte == ' ' or byte == '\t' }

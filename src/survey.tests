@@ -1,0 +1,73 @@
+fn parse(text: [u8]) -> List<Road> {
+  var parser = Parser()
+  parser.add_lines(text)
+  parser.finish()
+}
+
+fn point(distance: u32, height: i32) -> Point { Point { distance, height } }
+
+test "roads are read exactly, and put in order" {
+  text =
+    "\u{feff}# two roads\r\n9 1 2 0:-3.5 12.001:4 # a comment\r\n\n  7\t2 2  0.0:0.25 8:1.23400 "
+  expect parse(text) == [
+    Road { id: 7, from: 2, to: 2, samples: [point(0, 250), point(8000, 1234)] },
+    Road { id: 9, from: 1, to: 2, samples: [point(0, -3500), point(12_001, 4000)] },
+  ]
+
+  expect parse("").is_empty()
+}
+
+test "the largest numbers are accepted" {
+  [road] = parse("9223372036854775807 0 0 0:-100000 4000000:100000") else panic("one road")
+  expect road.id == Int.max_value()
+  expect road.samples == [point(0, -100_000_000), point(4_000_000_000, 100_000_000)]
+}
+
+fn problem_in(line: Str) -> (Int, Problem)? {
+  _ = parse_line(line, 1) catch e { return (e.column, e.problem) }
+  none
+}
+
+test problem_in {
+  "1 2"                                 => (4, :bad_id)
+  "1 2 x 0:0 1:0"                       => (5, :bad_id)
+  "-1 2 3 0:0 1:0"                      => (1, :bad_id)
+  "9223372036854775808 2 3 0:0 1:0"     => (1, :bad_id)
+  "1 2 0:0 1:0"                         => (5, :bad_id)
+  "1 2 3"                               => (6, :too_few_samples)
+  "1 2 3 0:5"                           => (10, :too_few_samples)
+  "1 2 3 1:5 2:5"                       => (7, :late_start)
+  "1 2 3 0:5 2:5 2:6"                   => (15, :out_of_order)
+  "1 2 3 0:5 2:5 1:6"                   => (15, :out_of_order)
+  "1 2 3 0:5 2"                         => (11, :bad_sample)
+  "1 2 3 0:5 2:"                        => (11, :bad_sample)
+  "1 2 3 0:5 2:5."                      => (11, :bad_sample)
+  "1 2 3 0:5 2:1e3"                     => (11, :bad_sample)
+  "1 2 3 0:5 2:5:6"                     => (11, :bad_sample)
+  "1 2 3 0:5 2.0001:5"                  => (11, :too_precise)
+  "1 2 3 0:5 -2:5"                      => (11, :bad_distance)
+  "1 2 3 0:5 4000000.001:5"             => (11, :bad_distance)
+  "1 2 3 0:5 99999999999999999999999:5" => (11, :bad_distance)
+  "1 2 3 0:5 2:100000.001"              => (11, :bad_height)
+  "1 2 3 0:5 2:-100000.001"             => (11, :bad_height)
+}
+
+test "lines are counted across batches, and the first bad one is reported" {
+  var parser = Parser()
+  parser.add_lines("1 1 2 0:0 1:0\n\n")
+  expect parser.add_lines("# fine\nbad\nworse\n") fails BadLine { line: 4, .. }
+}
+
+test "a road can't be given twice" {
+  expect parse("5 1 2 0:0 1:0\n6 1 2 0:0 1:0\n5 3 4 0:0 1:0") fails RepeatedRoad { id: 5 }
+}
+
+type Metres = Decimal(3)
+type AnyDistance = Int where 1 <= it <= max_distance
+type AnyHeight = Int where -max_sample_height <= it <= max_sample_height
+
+test "any sample is read back to the millimetre" (distance: AnyDistance, height: AnyHeight) {
+  long = "{Metres.units(distance)}:{Metres.units(height)}"
+  short = long.split(':').map(number => number.without_trailing_zeros()).join(":")
+  expect parse("1 2 3 0:0 {each(long, short)}")[0].samples[1] == point(u32(distance), i32(height))
+}
