@@ -1,0 +1,114 @@
+// A compressed network: one rounded height for each junction, and a profile for each road.
+import parallel
+import ./breakpoints { Ends, Margin, Precision }
+import ./energy { Truck, covers }
+import ./profile { Profile }
+import ./survey { Id }
+import ./terrain { Height, Terrain }
+
+pub data Junction { id: Id, height: Height }
+
+// `from` and `to` are positions in the network's list of junctions.
+pub data Road { id: Id, from: Size, to: Size, profile: Profile }
+
+// Both lists are in order of their ids. The truck is the one that the hidden climbing was sized
+// for.
+pub data Network { truck: Truck, step: Margin, junctions: List<Junction>, roads: List<Road> }
+
+// Whether the road starts and finishes at its junctions' heights.
+pub spec fn is_joined(road: Road, junctions: [Junction]) -> Bool {
+  road.from < junctions.size
+    and road.to < junctions.size
+    and road.profile.start().height == junctions[road.from].height
+    and road.profile.finish().height == junctions[road.to].height
+}
+
+// Whether `road` is a safe stand-in for `surveyed`. These are the spec's promises about each road.
+spec fn stands_for(road: Road, surveyed: survey.Road, junctions: [Junction], truck: Truck) -> Bool {
+  profile = road.profile
+  samples = surveyed.samples
+  road.id == surveyed.id
+    and is_joined(road, junctions)
+    and junctions[road.from].id == surveyed.from
+    and junctions[road.to].id == surveyed.to
+    and profile.start().distance == samples[0].distance
+    and profile.finish().distance == samples[samples.size - 1].distance
+    and covers(truck, Terrain.along(profile.points), profile.hidden.sum(), Terrain.along(samples))
+}
+
+pub fn compress(surveyed: [survey.Road], precision: Precision, truck: Truck) -> Network {
+  claim result.truck == truck and result.roads.size == surveyed.size
+  claim every i in 0..surveyed.size {
+    stands_for(result.roads[i], surveyed[i], result.junctions, truck)
+  }
+
+  // No junction is listed twice, so none has two heights.
+  claim ids_rise(result.junctions)
+
+  junctions = shared_junctions(surveyed, precision)
+  roads = parallel.map(surveyed, road => compress_road(road, junctions, precision, truck))
+  Network { truck, step: precision.step, junctions, roads }
+}
+
+fn compress_road(
+  surveyed: survey.Road,
+  junctions: [Junction],
+  precision: Precision,
+  truck: Truck,
+) -> Road {
+  claim stands_for(result, surveyed, junctions, truck)
+
+  from = position(junctions, surveyed.from)
+  to = position(junctions, surveyed.to)
+  ends = Ends { start: junctions[from].height, finish: junctions[to].height }
+  Road {
+    id: surveyed.id,
+    from,
+    to,
+    profile: profile.compress(surveyed.samples, ends, precision, truck),
+  }
+}
+
+pub spec fn ids_rise(junctions: [Junction]) -> Bool {
+  every i in 0..junctions.size {
+    every j in 0..i { junctions[j].id < junctions[i].id }
+  }
+}
+
+// Gives each junction the median of the heights that its roads give it, rounded. One road with a
+// bad end sample then doesn't tilt all the others.
+fn shared_junctions(surveyed: [survey.Road], precision: Precision) -> List<Junction> {
+  claim ids_rise(result)
+
+  var ends = List<Junction>()
+  for road in surveyed {
+    ends.push(Junction { id: road.from, height: road.samples[0].height })
+    ends.push(Junction { id: road.to, height: road.samples[road.samples.size - 1].height })
+  }
+
+  ends.sort_by_int(end => end.id)
+  var junctions = List<Junction>(), heights = List<Height>()
+  for i, end in ends {
+    heights.push(end.height)
+    if i + 1 < ends.size and ends[i + 1].id == end.id { continue }
+    junctions.push(Junction { id: end.id, height: precision.round(median(edit heights)) })
+    heights.clear()
+  }
+
+  junctions
+}
+
+fn median(edit heights: [Height]) -> Height {
+  require heights.size > 0
+
+  heights.sort()
+  (heights[(heights.size - 1) / 2] + heights[heights.size / 2]) >> 1
+}
+
+fn position(junctions: [Junction], id: Id) -> Size {
+  claim result < junctions.size and junctions[result].id == id
+
+  at = junctions.partition_point(junction => junction.id < id)
+  if junctions[at].id != id { panic("every road's junctions were listed") }
+  at
+}
