@@ -35,6 +35,14 @@ pub spec fn total_descent(points: [Point]) -> Int {
   total_descent(points[..last]) + max(points[last - 1].height - points[last].height, 0)
 }
 
+pub proof fn net_climb_is_the_rise(points: [Point]) {
+  require points.size > 0
+  claim total_climb(points) - total_descent(points)
+    == points[points.size - 1].height - points[0].height
+
+  if points.size > 1 { net_climb_is_the_rise(points[..points.size - 1]) }
+}
+
 // Measures the drive from the first point to the last, in straight lines between neighbors.
 pub fn Terrain.along(points: [Point]) -> Terrain {
   require points.size > 0, points[0].distance <= points[points.size - 1].distance
