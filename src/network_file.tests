@@ -1,0 +1,101 @@
+import codec
+import ./breakpoints { Precision }
+import ./made_up { Strides, samples_from }
+
+const lorry = Truck { flat: 1_000_000, climb: 125_000, regen: 75_000 }
+
+fn example() -> Network {
+  var parser = survey.Parser()
+  parser.add_lines("3 10 12 0:5 40:5.3 60:5 100:5 150:9 200.5:7\n4 12 10 0:7 80:5")
+  network.compress(parser.finish(), Precision { step: 100, tolerance: 1000 }, lorry)
+}
+
+test "the columns, worked by hand" {
+  expect Columns.of(example()) == Columns {
+    settings: [1_000_000, 125_000, 75_000, 100, 2, 2, 2],
+    junction_ids: [10, 1],
+    junction_heights: [100, 40],
+    road_ids: [3, 0],
+    froms: [0, 2],
+    tos: [2, 1],
+    lengths: [200_500, 80_000],
+    bend_counts: [2, 0],
+    runs: [100_000, 50_000],
+    rises: [0, 80],
+    hidden: [3, 0, 0, 0],
+  }
+}
+
+// Trucks keep their files for a long time, so the format mustn't change by accident.
+test "the bytes stay as they were first released" {
+  expect codec.hex(encode(example()))
+    == "5243503185004090d00190840e807c12e5300c41d4023856800cd8a046009c373228a00300804f430d003e05c803c599e80d"
+}
+
+data Link { from: Id, to: Id, strides: Strides }
+type SmallMargin = Int where 1 <= it <= 20
+
+test "decoding undoes encoding" (links: Map<Id, Link>, step: SmallMargin, flat: Rate, regen: u16) {
+  var surveyed = links.map((id, link) => survey.Road {
+    id,
+    from: link.from,
+    to: link.to,
+    samples: samples_from(link.strides),
+  })
+
+  surveyed.sort_by_int(road => road.id)
+  truck = Truck { flat, climb: 70_000, regen }
+  compressed = network.compress(surveyed, Precision { step, tolerance: 10 }, truck)
+  expect decode(encode(compressed)) == compressed
+}
+
+test "a file with any bit flipped, or cut short anywhere, is refused" {
+  file = encode(example())
+  for at in 0..file.size {
+    expected: Damaged = if at < 4 { :wrong_signature } else { :wrong_checksum }
+    expect refusal(file[..at]) == expected
+    for bit in 0..8 {
+      var flipped = copy file
+      flipped[at] ^= u8(1) << bit
+      expect refusal(flipped) == expected
+    }
+  }
+}
+
+fn refusal(file: [u8]) -> Damaged? {
+  _ = decode(file) catch e { return e }
+  none
+}
+
+fn is_malformed_after(change: fn(edit Columns)) -> Bool {
+  var stored = Columns.of(example())
+  change(edit stored)
+  refusal(seal(stored)) == :malformed
+}
+
+test "an impossible network is refused, even with the right checksum" {
+  expect not is_malformed_after((edit stored) => { stored.hidden[0] = 4 })
+  expect is_malformed_after((edit stored) => { stored.settings[2] = stored.settings[1] })
+  expect is_malformed_after((edit stored) => { stored.settings[3] = 0 })
+  expect is_malformed_after((edit stored) => { stored.settings[5] = Int.max_value() })
+  expect is_malformed_after((edit stored) => { stored.junction_ids[1] = Int.max_value() })
+  expect is_malformed_after((edit stored) => { stored.junction_heights[0] = 4_000_002 })
+  expect is_malformed_after((edit stored) => { stored.froms[0] = signed(-1) })
+  expect is_malformed_after((edit stored) => { stored.tos[0] = signed(2) })
+  expect is_malformed_after((edit stored) => { stored.lengths[0] = 150_000 })
+  expect is_malformed_after((edit stored) => { stored.lengths[1] = 0 })
+  expect is_malformed_after((edit stored) => { stored.bend_counts[0] = each(1, 3) })
+  expect is_malformed_after((edit stored) => { stored.runs[1] = 0 })
+  expect is_malformed_after((edit stored) => { stored.hidden[0] = max_hidden / 100 + 1 })
+  expect is_malformed_after((edit stored) => { stored.hidden.push(1 << 20) })
+}
+
+test "a forged file is refused, or gives a network that can be driven" (position: u16, byte: u8) {
+  var file = encode(example())
+  file.truncate(file.size - checksum_size)
+  file[Int(position) % file.size] = byte
+  file.put_le32(crc.crc32(0, file))
+
+  forged = decode(file) catch _ { return }
+  for road in forged.roads { expect road.profile.terrain().length > 0 }
+}
