@@ -10,6 +10,8 @@ import ./terrain { Terrain }
 data Estimate { surveyed: i128, compressed: i128 }
 data Comparison { forward: Estimate, backward: Estimate }
 
+fn Estimate.extra(self) -> i128 { @compressed - @surveyed }
+
 fn compare(truck: Truck, surveyed: survey.Road, compressed: network.Road) -> Comparison {
   before = Terrain.along(surveyed.samples)
   after = compressed.profile.terrain()
@@ -42,9 +44,7 @@ fn add_row(edit text: Text, truck: Truck, surveyed: survey.Road, road: network.R
   text.add("{road.profile.points.size},{metres(road.profile.hidden.sum())}")
   comparison = compare(truck, surveyed, road)
   for estimate in [comparison.forward, comparison.backward] {
-    text.add(
-      ",{watt_hours(estimate.compressed)},{watt_hours(estimate.compressed - estimate.surveyed)}"
-    )
+    text.add(",{watt_hours(estimate.compressed)},{watt_hours(estimate.extra())}")
   }
 
   text.push('\n')
@@ -53,20 +53,22 @@ fn add_row(edit text: Text, truck: Truck, surveyed: survey.Road, road: network.R
 pub fn summary(surveyed: [survey.Road], network: Network, file_size: Int) -> Text {
   require surveyed.size == network.roads.size
 
-  samples = surveyed.sum(road => road.samples.size)
-  kept = network.roads.sum(road => road.profile.points.size)
+  roads = surveyed.size.with_noun("road", "roads")
+  junctions = network.junctions.size.with_noun("junction", "junctions")
+  samples = surveyed.sum(road => road.samples.size).with_commas()
+  kept = network.roads.sum(road => road.profile.points.size).with_commas()
+  size = "{file_size.with_commas()} bytes, with {kept} breakpoints for {samples} samples"
   comparisons =
     parallel.filled_by(surveyed.size, i => compare(network.truck, surveyed[i], network.roads[i]))
   var lines: List<Text> = [
-    "{surveyed.size.with_noun("road", "roads")} and {network.junctions.size.with_noun("junction", "junctions")} in {file_size} bytes, with {kept} breakpoints for {samples} samples",
+    "{roads} and {junctions} in {size}",
     total_line("forward", comparisons, comparison => comparison.forward),
     total_line("backward", comparisons, comparison => comparison.backward),
   ]
 
   if largest_shift(surveyed, network) is some(shift) {
-    lines.push(
-      "largest change at a junction: {metres(shift.size)} m, to road {shift.road} at junction {shift.junction}"
-    )
+    place = "road {shift.road} at junction {shift.junction}"
+    lines.push("largest change at a junction: {metres(shift.size)} m, to {place}")
   }
 
   lines.join("\n")
@@ -77,7 +79,7 @@ fn total_line(direction: Str, comparisons: [Comparison], pick: fn(Comparison) ->
   for comparison in comparisons {
     estimate = pick(comparison)
     total += estimate.compressed
-    extra += estimate.compressed - estimate.surveyed
+    extra += estimate.extra()
   }
 
   "{direction}: {watt_hours(total)} Wh, which is {watt_hours(extra)} Wh more than the samples give"
