@@ -1,10 +1,10 @@
 // A compressed network: one rounded height for each junction, and a profile for each road.
 import parallel
 import ./breakpoints { Ends, Margin, Precision }
-import ./energy { Truck, covers }
-import ./profile { Profile }
+import ./energy { Truck }
+import ./profile { Profile, hides_just_enough }
 import ./survey { Id }
-import ./terrain { Height, Terrain }
+import ./terrain { Height }
 
 pub data Junction { id: Id, height: Height }
 
@@ -24,7 +24,13 @@ pub spec fn is_joined(road: Road, junctions: [Junction]) -> Bool {
 }
 
 // Whether `road` is a safe stand-in for `surveyed`. These are the spec's promises about each road.
-spec fn stands_for(road: Road, surveyed: survey.Road, junctions: [Junction], truck: Truck) -> Bool {
+spec fn stands_for(
+  road: Road,
+  surveyed: survey.Road,
+  junctions: [Junction],
+  step: Int,
+  truck: Truck,
+) -> Bool {
   profile = road.profile
   samples = surveyed.samples
   road.id == surveyed.id
@@ -33,13 +39,13 @@ spec fn stands_for(road: Road, surveyed: survey.Road, junctions: [Junction], tru
     and junctions[road.to].id == surveyed.to
     and profile.start().distance == samples[0].distance
     and profile.finish().distance == samples[samples.size - 1].distance
-    and covers(truck, Terrain.along(profile.points), profile.hidden.sum(), Terrain.along(samples))
+    and hides_just_enough(profile, samples, step, truck)
 }
 
 pub fn compress(surveyed: [survey.Road], precision: Precision, truck: Truck) -> Network {
   claim result.truck == truck and result.roads.size == surveyed.size
   claim every i in 0..surveyed.size {
-    stands_for(result.roads[i], surveyed[i], result.junctions, truck)
+    stands_for(result.roads[i], surveyed[i], result.junctions, precision.step, truck)
   }
 
   // No junction is listed twice, so none has two heights.
@@ -56,7 +62,7 @@ fn compress_road(
   precision: Precision,
   truck: Truck,
 ) -> Road {
-  claim stands_for(result, surveyed, junctions, truck)
+  claim stands_for(result, surveyed, junctions, precision.step, truck)
 
   from = position(junctions, surveyed.from)
   to = position(junctions, surveyed.to)

@@ -24,7 +24,7 @@ import ./breakpoints { Margin }
 import ./columns { Natural }
 import ./energy { Rate, Truck }
 import ./network { Junction, Network, Road, is_joined }
-import ./profile { Profile }
+import ./profile { Climb, Profile }
 import ./survey { Id }
 import ./terrain { Distance, Height, Point }
 
@@ -259,11 +259,11 @@ fn line(
   points
 }
 
-fn hidden_climbing(steps: [Natural], step: Margin) -> List<Int>? {
+fn hidden_climbing(steps: [Natural], step: Margin) -> List<Climb>? {
   claim if result is some(hidden) { hidden.size == steps.size }
 
   var room = max_hidden
-  var hidden = List.filled(steps.size, 0)
+  var hidden: List<Climb> = List.filled(steps.size, 0)
   for i, count in steps {
     hills = try count.checked_mul(step)
     if hills > room { return none }

@@ -3,9 +3,11 @@ import ./breakpoints { Ends, Precision }
 import ./energy { Truck, covers }
 import ./terrain { Point, Terrain, total_climb, total_descent }
 
+pub type Climb = Int where it >= 0
+
 // `hidden[i]` is how far the road goes up, and comes down again, between points i and i + 1, beyond
 // what a straight line between them does.
-pub data Profile { points: List<Point>, hidden: List<Int> }
+pub data Profile { points: List<Point>, hidden: List<Climb> }
   where points.size >= 2, hidden.size == points.size - 1
 
 pub fn Profile.start(self) -> Point { @points[0] }
@@ -20,6 +22,16 @@ pub fn Profile.terrain(self) -> Terrain {
   Terrain.along(@points).with_hills(@hidden.sum())
 }
 
+// Whether the profile is no cheaper than the samples in either direction, and would be with a step
+// less of hidden climbing.
+pub spec fn hides_just_enough(profile: Profile, samples: [Point], step: Int, truck: Truck) -> Bool {
+  coded = Terrain.along(profile.points)
+  surveyed = Terrain.along(samples)
+  hills = profile.hidden.sum()
+  covers(truck, coded, hills, surveyed)
+    and (hills == 0 or not covers(truck, coded, hills - step, surveyed))
+}
+
 pub fn compress(samples: [Point], ends: Ends, precision: Precision, truck: Truck) -> Profile {
   require samples.size >= 2
 
@@ -28,15 +40,7 @@ pub fn compress(samples: [Point], ends: Ends, precision: Precision, truck: Truck
   claim result.finish()
     == Point { distance: samples[samples.size - 1].distance, height: ends.finish }
 
-  // It's no cheaper in either direction, and would be with a step less of hidden climbing.
-  claim covers(truck, Terrain.along(result.points), result.hidden.sum(), Terrain.along(samples))
-  claim result.hidden.sum() == 0
-    or not covers(
-      truck,
-      Terrain.along(result.points),
-      result.hidden.sum() - precision.step,
-      Terrain.along(samples),
-    )
+  claim hides_just_enough(result, samples, precision.step, truck)
 
   chosen = breakpoints.choose(samples, ends, precision)
   points = chosen.map(at => Point { ..samples[at], height: precision.height_at(samples, at, ends) })
@@ -49,12 +53,17 @@ pub fn compress(samples: [Point], ends: Ends, precision: Precision, truck: Truck
 // was only added to make up for rounding goes to the last span.
 //
 // This works on running totals. Rounding up each span by itself would add a little for every span.
-fn share_out(total: Int, samples: [Point], chosen: [Int], points: [Point], step: Int) -> List<Int> {
+fn share_out(
+  total: Int,
+  samples: [Point],
+  chosen: [Int],
+  points: [Point],
+  step: Int,
+) -> List<Climb> {
   require total >= 0, step > 0, points.size >= 2, chosen.size == points.size
   claim result.size == points.size - 1 and result.sum() == total
-  claim every share in result { share >= 0 }
 
-  var shares = List<Int>(), given = 0, lost_climb = 0, lost_descent = 0
+  var shares = List<Climb>(), given = 0, lost_climb = 0, lost_descent = 0
   for span in 0..points.size - 2 {
     invariant shares.size == span and shares.sum() == given and given <= total
 
