@@ -19,3 +19,16 @@
 6. The file holds the network that the report describes, and a damaged file is refused.
 
 ## Other rules that a user would notice
+- A number that's finer than a millimetre is refused and not rounded, since lengths have to stay exact.
+- A road can be up to 4,000 km long, a height up to 100 km from zero, a rate up to 100,000 Wh, and an id
+  up to 2^63 - 1. These keep the arithmetic exact.
+- A road's id can be given only once. Two roads may join the same junctions, and a road may be a loop.
+- Input with no roads gives an empty network.
+- Roads and junctions are printed in order of their ids. Forward is from a road's first junction.
+- An estimate is negative if the road charges the battery, which is never taken to be full.
+- Printed energies are rounded up to a thousandth of a watt-hour.
+- Climbing that's added only to make up for rounding, or for a moved junction, is recorded in a road's
+  last span.
+- The summary names the road end that moved farthest to meet its junction, which may be beyond the
+  tolerance.
+- `pack` replaces its output file all at once, before it reports, and won't write over its own input.
