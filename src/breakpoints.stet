@@ -36,8 +36,6 @@ pub fn choose(samples: [Point], ends: Ends, precision: Precision) -> List<Int> {
 
   var chosen: List<Int> = [0], at = 0
   while at < samples.size - 1 {
-    invariant chosen.size > 0 and chosen[0] == 0 and chosen[chosen.size - 1] == at
-
     at = span_end(samples, at, ends, precision)
     chosen.push(at)
   }

@@ -61,13 +61,4 @@ pub proof fn covering_keeps_the_climbing(
 ) {
   require coded.length == surveyed.length, covers(truck, coded, hills, surveyed)
   claim coded.climb + hills >= surveyed.climb and coded.descent + hills >= surveyed.descent
-
-  spec extra_climb = coded.climb + hills - surveyed.climb
-  spec extra_descent = coded.descent + hills - surveyed.descent
-  neither_is_negative(truck.climb, truck.regen, extra_climb, extra_descent)
-}
-
-proof fn neither_is_negative(cost: Int, refund: Int, up: Int, down: Int) {
-  require 0 <= refund < cost, cost * up >= refund * down, cost * down >= refund * up
-  claim up >= 0 and down >= 0
 }

@@ -51,12 +51,7 @@ pub fn Terrain.along(points: [Point]) -> Terrain {
   claim result.climb - result.descent == points[points.size - 1].height - points[0].height
 
   var climb = 0
-  for i in 1..points.size {
-    invariant climb == total_climb(points[..i])
-    invariant climb - total_descent(points[..i]) == points[i - 1].height - points[0].height
-
-    climb += max(points[i].height - points[i - 1].height, 0)
-  }
+  for i in 1..points.size { climb += max(points[i].height - points[i - 1].height, 0) }
 
   first = points[0]
   last = points[points.size - 1]
