@@ -27,8 +27,8 @@
 - Roads and junctions are printed in order of their ids. Forward is from a road's first junction.
 - An estimate is negative if the road charges the battery, which is never taken to be full.
 - Printed energies are rounded up to a thousandth of a watt-hour.
-- Climbing that's added only to make up for rounding, or for a moved junction, is recorded in a road's
-  last span.
+- A hill is recorded in the span that hides it, to within rounding. Whatever else a road needs, as for
+  a moved junction, goes in its last span.
 - The summary names the road end that moved farthest to meet its junction, which may be beyond the
   tolerance.
 - `pack` replaces its output file all at once, before it reports, and won't write over its own input.

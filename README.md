@@ -78,7 +78,8 @@ It's also proved that no file can crash the decoder, short of running out of mem
 with an uneven junction.
 
 **Checked on every run:** before it saves, `pack` decodes the new file and stops unless that gives
-the same network. That's what carries the proofs over to the file.
+the same network. That's what carries the proofs over to the file. Looking up a road's junctions by
+their ids is checked too.
 
 **Only tested:** that compression finishes, that roads stay within the tolerance, which height a
 junction gets, which span a hill is recorded in, that a damaged file is refused, that a save is all or
