@@ -1,4 +1,4 @@
-import ./made_up { SmallHeight, Strides, every_ten_metres, samples_from }
+import ./made_up { SmallHeight, Stretches, Strides, every_ten_metres, samples_along, samples_from }
 import ./terrain { max_distance }
 
 const usual = Precision { step: 100, tolerance: 1000 }
@@ -35,6 +35,15 @@ test "the search for a longer span gives up in the end" {
   expect chosen_from([0] + zigzag + [0])[1] == 1
 }
 
+test "a longer span is searched for longer" {
+  // A span can end at the first swing, and then nowhere until the road is back on the level.
+  span = each(2, 3, 100)
+  level = List.filled(span, 0)
+  zigzag = List.filled_by(1 + 64 + span, i => if i % 2 == 0 { 1000 } else { -1000 })
+  expect chosen_from(level + zigzag[..64 + span] + [0])[1] == span + 64 + span
+  expect chosen_from(level + zigzag + [0])[1] == span
+}
+
 test "the longest and steepest road, at the finest and the coarsest precision" {
   samples = [
     Point { distance: 0, height: -max_sample_height },
@@ -53,7 +62,8 @@ test "the longest and steepest road, at the finest and the coarsest precision" {
   expect choose(samples, ends, precision) == plain_choice(samples, ends, precision)
 }
 
-// Tries every end for each span, and checks every sample under it.
+// Tries each end for a span, and checks every sample under it. It looks past the best end so far by
+// 64 samples plus that span's own number.
 fn plain_choice(samples: [Point], ends: Ends, precision: Precision) -> List<Int> {
   var heights = samples.map(sample => Int(precision.round(sample.height)))
   heights[0] = ends.start
@@ -63,6 +73,7 @@ fn plain_choice(samples: [Point], ends: Ends, precision: Precision) -> List<Int>
   while start < samples.size - 1 {
     var best = start + 1
     for end in start + 1..samples.size {
+      if end > best + 64 + (best - start) { break }
       run = Int(samples[end].distance - samples[start].distance)
       fits = samples[start + 1..end].all(sample => {
         along = Int(sample.distance - samples[start].distance)
@@ -92,5 +103,21 @@ test "the choice matches a plain search" (
   samples = samples_from(strides)
   ends = Ends { start: i32(start), finish: i32(finish) }
   precision = Precision { step: min(step, 2 * tolerance), tolerance }
+  expect choose(samples, ends, precision) == plain_choice(samples, ends, precision)
+}
+
+// At a swing of exactly the tolerance, a line can pass a whole stretch but not end inside it.
+test "the choice matches a plain search on a long road" (
+  stretches: Stretches,
+  step: SmallMargin,
+  tolerance: SmallMargin,
+) {
+  at_the_tolerance = stretches.map(stretch => made_up.Stretch { ..stretch, swing: 10 })
+  (samples, precision) = each(
+    (samples_along(stretches), Precision { step: min(step, 2 * tolerance), tolerance }),
+    (samples_along(at_the_tolerance), Precision { step: 1, tolerance: 10 }),
+  )
+
+  ends = Ends { start: 0, finish: precision.round(samples[samples.size - 1].height) }
   expect choose(samples, ends, precision) == plain_choice(samples, ends, precision)
 }

@@ -51,6 +51,14 @@ def make_roads(rng, longest_run, roughness):
     return roads
 
 
+def make_long_road(rng, tolerance):
+    """Level stretches that swing by the whole tolerance, on which the search for a longer span gives up."""
+    heights = [0]
+    for _ in range(3):
+        heights += [tolerance * (-1) ** i for i in range(rng.randint(50, 200))] + [0] * rng.randint(1, 30)
+    return list(enumerate(heights))
+
+
 def check_road(truck, step, tolerance, samples, points, hills, row):
     assert (points[0][0], points[-1][0]) == (0, samples[-1][0])
     assert Fraction(row["length_m"]) == samples[-1][0] and Fraction(row["hidden_climb_m"]) == hills
@@ -65,6 +73,7 @@ def check_road(truck, step, tolerance, samples, points, hills, row):
     assert hills == 0 or min(margins) < 0
 
     for (x0, h0), (x1, h1) in zip(points, points[1:]):
+        assert x0 < x1
         for x, h in samples[1:-1]:
             if x0 <= x <= x1:
                 assert abs(h0 + (h1 - h0) * (x - x0) / (x1 - x0) - h) <= tolerance
@@ -76,6 +85,7 @@ def check_network(seed):
     roads = make_roads(rng, rng.choice([Fraction(1, 100), 50, 100_000]), roughness)
     tolerance = draw(rng, Fraction(1, 1000), min(3 * roughness, 100_000))
     step = draw(rng, Fraction(1, 1000), min(2 * tolerance, 100_000))
+    roads[1000] = (1000, 1001, make_long_road(rng, tolerance))
     climb = draw(rng, 1, rng.choice([200, 100_000]))
     regen = rng.choice([0, draw(rng, 0, climb - 1), climb - Fraction(1, 1000)])
     truck = (draw(rng, 0, 100_000), climb, regen)
