@@ -39,11 +39,8 @@ data Link { from: Place, to: Place, strides: Strides }
 test "every road that ends at a junction has the height that a plain count gives" (
   links: List<Link>,
 ) {
-  surveyed = List.filled_by(links.size, i => survey.Road {
-    id: i,
-    from: links[i].from,
-    to: links[i].to,
-    samples: samples_from(links[i].strides),
+  surveyed = List.filled_by(links.size, i => {
+    survey.Road(i, links[i].from, links[i].to, samples_from(links[i].strides))
   })
 
   network = compress(surveyed, Precision { step: 4, tolerance: 5 }, lorry)

@@ -36,13 +36,8 @@ data Link { from: Id, to: Id, strides: Strides }
 type SmallMargin = Int where 1 <= it <= 20
 
 test "decoding undoes encoding" (links: Map<Id, Link>, step: SmallMargin, flat: Rate, regen: u16) {
-  var surveyed = links.map((id, link) => survey.Road {
-    id,
-    from: link.from,
-    to: link.to,
-    samples: samples_from(link.strides),
-  })
-
+  var surveyed =
+    links.map((id, link) => survey.Road(id, link.from, link.to, samples_from(link.strides)))
   surveyed.sort_by_int(road => road.id)
   truck = Truck { flat, climb: 70_000, regen }
   compressed = network.compress(surveyed, Precision { step, tolerance: 10 }, truck)

@@ -2,12 +2,29 @@
 //
 //   ROAD FROM TO DISTANCE:HEIGHT DISTANCE:HEIGHT …
 import parallel
-import ./terrain { Point, max_distance, max_sample_height }
+import ./terrain { Point, is_surveyed, max_distance, max_sample_height }
 
 pub type Id = Int where it >= 0
 
 // `from` and `to` are the ids of junctions, and are the same for a road that's a loop.
-pub data Road { id: Id, from: Id, to: Id, samples: List<Point> } where samples.size >= 2
+pub type Road {
+  pub readonly id: Id,
+  pub readonly from: Id,
+  pub readonly to: Id,
+  pub readonly samples: List<Point>,
+} where samples.size >= 2
+  claim is_surveyed(@samples)
+
+pub fn Road.new(id: Id, from: Id, to: Id, take samples: List<Point>) -> Road {
+  proved require is_surveyed(samples)
+
+  Road { id, from, to, samples }
+}
+
+// Whether the roads are in order of their ids, and none is given twice.
+pub spec fn roads_in_order(roads: [Road]) -> Bool {
+  every i in 1..roads.size { roads[i - 1].id < roads[i].id }
+}
 
 pub table Problem | message: Str {
   bad_id          | "expected the ids of a road and its two junctions, each from 0 to 2^63 - 1"
@@ -51,6 +68,11 @@ pub fn Parser.add_lines(edit self, batch: [u8]) fails BadLine {
 
 // Returns the roads in order of their ids.
 pub fn Parser.finish(take self) -> List<Road> fails RepeatedRoad {
+  claim never panics
+  claim if succeeds {
+    is_permutation(result, old @roads) and roads_in_order(result)
+  }
+
   var roads = take @roads
   roads.sort_by_int(road => road.id)
   for i in 1..roads.size {
@@ -64,6 +86,9 @@ const byte_order_mark: [u8] = [0xef, 0xbb, 0xbf]
 
 // Returns none for a line that's blank, or is only a comment.
 fn parse_line(line: [u8], number: Int) -> Road? fails BadLine {
+  claim never panics
+  claim terminates
+
   var scanner = Scanner { text: line[..line.find_or_end('#')] }
   if not scanner.start_word() { return none }
   scanner.road() catch problem {
@@ -91,7 +116,7 @@ fn Scanner.road(edit self) -> Road fails Problem {
   }
 
   if samples.size < 2 { fail :too_few_samples }
-  Road { id, from, to, samples }
+  Road(id, from, to, samples)
 }
 
 fn Scanner.id(edit self) -> Id fails Problem {
@@ -101,6 +126,8 @@ fn Scanner.id(edit self) -> Id fails Problem {
 }
 
 inline fn Scanner.sample(edit self) -> Point fails Problem {
+  claim if succeeds { -max_sample_height <= result.height <= max_sample_height }
+
   distance = @millimetres(max_distance, :bad_distance)
   if distance < 0 { fail :bad_distance }
   if not @accept(':') { fail :bad_sample }

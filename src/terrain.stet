@@ -16,6 +16,19 @@ pub type Height = i32 where -2 * max_sample_height <= it <= 2 * max_sample_heigh
 // The distance is measured from the start of the road.
 pub data Point { distance: Distance, height: Height }
 
+// Whether each point is farther along than the one before.
+pub spec fn goes_forward(points: [Point]) -> Bool {
+  every i in 1..points.size { points[i - 1].distance < points[i].distance }
+}
+
+// Whether these could be the samples of a road, within the limits.
+pub spec fn is_surveyed(samples: [Point]) -> Bool {
+  samples.size >= 2
+    and samples[0].distance == 0
+    and goes_forward(samples)
+    and every sample in samples { -max_sample_height <= sample.height <= max_sample_height }
+}
+
 // All that the energy model needs to know about a drive.
 pub data Terrain { length: Distance, climb: Int, descent: Int } where climb >= 0, descent >= 0
 
