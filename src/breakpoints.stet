@@ -1,5 +1,7 @@
 // Chooses the samples at which a road's compressed line bends.
-import ./terrain { Height, Point, max_sample_height }
+part proofs/breakpoints
+
+import ./terrain { Height, Point, is_surveyed, later_is_farther, max_sample_height, passes_near }
 
 pub type Margin = Int where 1 <= it <= max_sample_height
 
@@ -17,14 +19,25 @@ pub fn Precision.round(self, height: Height) -> Height {
   i32((height + @step / 2).floor_div(@step) * @step)
 }
 
-// Returns the height that the line has if it bends at this sample.
-pub inline fn Precision.height_at(self, samples: [Point], at: Int, ends: Ends) -> Height {
-  if at == 0 {
+// Returns the point that the line goes through if it bends at this sample.
+pub inline fn Precision.bend_at(self, samples: [Point], at: Int, ends: Ends) -> Point {
+  height = if at == 0 {
     ends.start
   } else if at == samples.size - 1 {
     ends.finish
   } else {
     @round(samples[at].height)
+  }
+
+  Point { ..samples[at], height }
+}
+
+// Whether a straight span between these two samples is within tolerance of all those under it.
+pub spec fn fits(samples: [Point], start: Int, end: Int, ends: Ends, precision: Precision) -> Bool {
+  0 <= start < end < samples.size and every i in start + 1..end {
+    from = precision.bend_at(samples, start, ends)
+    to = precision.bend_at(samples, end, ends)
+    passes_near(from, to, samples[i], precision.tolerance)
   }
 }
 
@@ -32,7 +45,9 @@ pub inline fn Precision.height_at(self, samples: [Point], at: Int, ends: Ends) -
 // as long as it can be before the next is begun.
 pub fn choose(samples: [Point], ends: Ends, precision: Precision) -> List<Int> {
   require samples.size >= 2
+  proved require is_surveyed(samples)
   claim result.size >= 2 and result[0] == 0 and result[result.size - 1] == samples.size - 1
+  claim every i in 1..result.size { fits(samples, result[i - 1], result[i], ends, precision) }
 
   var chosen: List<Int> = [0], at = 0
   while at < samples.size - 1 {
@@ -51,16 +66,36 @@ const patience = 64
 // between.
 fn span_end(samples: [Point], start: Int, ends: Ends, precision: Precision) -> Int {
   require 0 <= start < samples.size - 1
+  proved require is_surveyed(samples)
   claim start < result < samples.size
+  claim fits(samples, start, result, ends, precision)
 
-  origin = Point { ..samples[start], height: precision.height_at(samples, start, ends) }
+  prove every i in start + 1..samples.size { samples[start].distance < samples[i].distance } by {
+    later_is_farther(samples, start, i)
+  }
+
+  origin = precision.bend_at(samples, start, ends)
   var end = start + 1
   var cone = Cone.around(slope(origin, samples[end]), precision.tolerance)
   for at in start + 2..samples.size {
-    bend = Point { ..samples[at], height: precision.height_at(samples, at, ends) }
-    if cone.has(slope(origin, bend)) { end = at }
+    invariant fits(samples, start, end, ends, precision)
+    invariant keeps_near(cone, origin, samples[start + 1..at], precision.tolerance)
 
+    bend = precision.bend_at(samples, at, ends)
+    if cone.has(slope(origin, bend)) {
+      proof a_line_in_the_cone_is_near(
+        cone,
+        origin,
+        bend,
+        samples[start + 1..at],
+        precision.tolerance,
+      )
+      end = at
+    }
+
+    spec wider = cone
     cone.narrow(Cone.around(slope(origin, samples[at]), precision.tolerance))
+    proof narrowing_keeps_near(wider, cone, origin, samples[start + 1..at], precision.tolerance)
     if cone.is_empty() or at - end >= patience + end - start { break }
   }
 

@@ -2,7 +2,7 @@
 import parallel
 import ./breakpoints { Ends, Margin, Precision }
 import ./energy { Truck }
-import ./profile { Profile, hides_just_enough }
+import ./profile { Profile, hides_just_enough, stays_near }
 import ./survey { Id }
 import ./terrain { Height }
 
@@ -28,7 +28,7 @@ spec fn stands_for(
   road: Road,
   surveyed: survey.Road,
   junctions: [Junction],
-  step: Int,
+  precision: Precision,
   truck: Truck,
 ) -> Bool {
   profile = road.profile
@@ -39,13 +39,16 @@ spec fn stands_for(
     and junctions[road.to].id == surveyed.to
     and profile.start().distance == samples[0].distance
     and profile.finish().distance == samples[samples.size - 1].distance
-    and hides_just_enough(profile, samples, step, truck)
+    and hides_just_enough(profile, samples, precision.step, truck)
+    and stays_near(profile.points, samples, precision.tolerance)
 }
 
 pub fn compress(surveyed: [survey.Road], precision: Precision, truck: Truck) -> Network {
-  claim result.truck == truck and result.roads.size == surveyed.size
+  claim result.truck == truck
+    and result.step == precision.step
+    and result.roads.size == surveyed.size
   claim every i in 0..surveyed.size {
-    stands_for(result.roads[i], surveyed[i], result.junctions, precision.step, truck)
+    stands_for(result.roads[i], surveyed[i], result.junctions, precision, truck)
   }
 
   // No junction is listed twice, so none has two heights.
@@ -62,7 +65,7 @@ fn compress_road(
   precision: Precision,
   truck: Truck,
 ) -> Road {
-  claim stands_for(result, surveyed, junctions, precision.step, truck)
+  claim stands_for(result, surveyed, junctions, precision, truck)
 
   from = position(junctions, surveyed.from)
   to = position(junctions, surveyed.to)

@@ -1,7 +1,12 @@
 // One compressed road: its breakpoints, and the climbing that's hidden between them.
-import ./breakpoints { Ends, Precision }
+part proofs/profile
+
+import ./breakpoints { Ends, Precision, fits }
 import ./energy { Truck, covers }
-import ./terrain { Point, Terrain, total_climb, total_descent }
+import ./terrain {
+  Point, Terrain, goes_forward, is_surveyed, later_is_farther, passes_near, total_climb,
+  total_descent,
+}
 
 pub type Climb = Int where it >= 0
 
@@ -32,8 +37,22 @@ pub spec fn hides_just_enough(profile: Profile, samples: [Point], step: Int, tru
     and (hills == 0 or not covers(truck, coded, hills - step, surveyed))
 }
 
+// Whether the line through the points is within tolerance of every sample but the two at the
+// junctions. That includes the samples at which it bends.
+pub spec fn stays_near(points: [Point], samples: [Point], tolerance: Int) -> Bool {
+  goes_forward(points) and every span in 1..points.size {
+    (from, to) = (points[span - 1], points[span])
+    every i in 1..samples.size - 1 {
+      if from.distance <= samples[i].distance <= to.distance {
+        passes_near(from, to, samples[i], tolerance)
+      }
+    }
+  }
+}
+
 pub fn compress(samples: [Point], ends: Ends, precision: Precision, truck: Truck) -> Profile {
   require samples.size >= 2
+  proved require is_surveyed(samples)
 
   // The road keeps its exact length, and ends at its junctions' heights.
   claim result.start() == Point { distance: samples[0].distance, height: ends.start }
@@ -41,9 +60,11 @@ pub fn compress(samples: [Point], ends: Ends, precision: Precision, truck: Truck
     == Point { distance: samples[samples.size - 1].distance, height: ends.finish }
 
   claim hides_just_enough(result, samples, precision.step, truck)
+  claim stays_near(result.points, samples, precision.tolerance)
 
   chosen = breakpoints.choose(samples, ends, precision)
-  points = chosen.map(at => Point { ..samples[at], height: precision.height_at(samples, at, ends) })
+  points = chosen.map(at => precision.bend_at(samples, at, ends))
+  proof fitting_spans_stay_near(samples, chosen, points, ends, precision)
   steps = truck.hidden_steps_needed(Terrain.along(points), Terrain.along(samples), precision.step)
   hidden = share_out(steps * precision.step, samples, chosen, points, precision.step)
   Profile { points, hidden }

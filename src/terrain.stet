@@ -21,12 +21,27 @@ pub spec fn goes_forward(points: [Point]) -> Bool {
   every i in 1..points.size { points[i - 1].distance < points[i].distance }
 }
 
+pub proof fn later_is_farther(points: [Point], earlier: Int, later: Int) {
+  require goes_forward(points), 0 <= earlier <= later < points.size
+  claim points[later].distance - points[earlier].distance >= later - earlier
+
+  if earlier < later { later_is_farther(points, earlier, later - 1) }
+}
+
 // Whether these could be the samples of a road, within the limits.
 pub spec fn is_surveyed(samples: [Point]) -> Bool {
   samples.size >= 2
     and samples[0].distance == 0
     and goes_forward(samples)
     and every sample in samples { -max_sample_height <= sample.height <= max_sample_height }
+}
+
+// Whether the straight line from `from` to `to` passes within `tolerance` above or below the
+// sample. Both sides are multiplied by the line's length, which keeps them whole.
+pub spec fn passes_near(from: Point, to: Point, sample: Point, tolerance: Int) -> Bool {
+  length = to.distance - from.distance
+  line = from.height * length + (to.height - from.height) * (sample.distance - from.distance)
+  (sample.height - tolerance) * length <= line <= (sample.height + tolerance) * length
 }
 
 // All that the energy model needs to know about a drive.
