@@ -28,7 +28,8 @@
 - An estimate is negative if the road charges the battery, which is never taken to be full.
 - Printed energies are rounded up to a thousandth of a watt-hour.
 - A hill is recorded in the span that hides it, to within rounding. Whatever else a road needs, as for
-  a moved junction, goes in its last span.
+  a moved junction, goes in its last span. If rounding or a moved junction has already added climbing,
+  rule 4 may leave less than the hills, and then it's the later spans that go short.
 - The summary names the road end that moved farthest to meet its junction, which may be beyond the
   tolerance.
 - `pack` replaces its output file all at once, before it reports, and won't write over its own input.

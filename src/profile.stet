@@ -66,34 +66,26 @@ pub fn compress(samples: [Point], ends: Ends, precision: Precision, truck: Truck
   points = chosen.map(at => precision.bend_at(samples, at, ends))
   proof fitting_spans_stay_near(samples, chosen, points, ends, precision)
   steps = truck.hidden_steps_needed(Terrain.along(points), Terrain.along(samples), precision.step)
-  hidden = share_out(steps * precision.step, samples, chosen, points, precision.step)
+  hidden = share_out(steps * precision.step, samples, chosen, precision.step)
   Profile { points, hidden }
 }
 
 // Divides a road's hidden climbing among its spans, so that each hill is recorded where it is. What
-// was only added to make up for rounding goes to the last span.
+// was only added to make up for rounding or a moved junction goes to the last span. A hill is
+// measured on the samples alone, so that neither of those can push it out of its span.
 //
 // This works on running totals. Rounding up each span by itself would add a little for every span.
-fn share_out(
-  total: Int,
-  samples: [Point],
-  chosen: [Int],
-  points: [Point],
-  step: Int,
-) -> List<Climb> {
-  require total >= 0, step > 0, points.size >= 2, chosen.size == points.size
-  claim result.size == points.size - 1 and result.sum() == total
+fn share_out(total: Int, samples: [Point], chosen: [Int], step: Int) -> List<Climb> {
+  require total >= 0, step > 0, chosen.size >= 2
+  claim result.size == chosen.size - 1 and result.sum() == total
 
-  var shares = List<Climb>(), given = 0, lost_climb = 0, lost_descent = 0
-  for span in 0..points.size - 2 {
+  var shares = List<Climb>(), given = 0, hills = 0
+  for span in 0..chosen.size - 2 {
     invariant shares.size == span and shares.sum() == given and given <= total
 
     surveyed = Terrain.along(samples[chosen[span]..chosen[span + 1] + 1])
-    coded = Terrain.along(points[span..span + 2])
-    lost_climb += surveyed.climb - coded.climb
-    lost_descent += surveyed.descent - coded.descent
-
-    due = (min(lost_climb, lost_descent).ceil_div(step) * step).clamp(given, total)
+    hills += min(surveyed.climb, surveyed.descent)
+    due = min(hills.ceil_div(step) * step, total)
     shares.push(due - given)
     given = due
   }

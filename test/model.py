@@ -3,6 +3,7 @@
 
 It shares nothing with the program, and drives each road one leg at a time.
 """
+import bisect
 import csv
 import math
 import os
@@ -59,6 +60,10 @@ def make_long_road(rng, tolerance):
     return list(enumerate(heights))
 
 
+def between(samples, start, end):
+    return samples[bisect.bisect_left(samples, (start, -math.inf)) : bisect.bisect_right(samples, (end, math.inf))]
+
+
 def check_road(truck, step, tolerance, samples, points, hills, row):
     assert (points[0][0], points[-1][0]) == (0, samples[-1][0])
     assert Fraction(row["length_m"]) == samples[-1][0] and Fraction(row["hidden_climb_m"]) == hills
@@ -74,9 +79,19 @@ def check_road(truck, step, tolerance, samples, points, hills, row):
 
     for (x0, h0), (x1, h1) in zip(points, points[1:]):
         assert x0 < x1
-        for x, h in samples[1:-1]:
-            if x0 <= x <= x1:
-                assert abs(h0 + (h1 - h0) * (x - x0) / (x1 - x0) - h) <= tolerance
+        for x, h in between(samples[1:-1], x0, x1):
+            assert abs(h0 + (h1 - h0) * (x - x0) / (x1 - x0) - h) <= tolerance
+
+
+def check_hills(step, samples, points, shares):
+    """Up to each bend, a road has recorded the hills that it has passed, or else all that it has."""
+    passed, recorded, total = 0, 0, sum(shares)
+    for (x0, _), (x1, _), share in zip(points, points[1:-1], shares):
+        heights = [h for _, h in between(samples, x0, x1)]
+        travelled = sum(abs(h1 - h0) for h0, h1 in zip(heights, heights[1:]))
+        passed += Fraction(travelled - abs(heights[-1] - heights[0]), 2)
+        recorded += share
+        assert recorded == min(math.ceil(passed / step) * step, total)
 
 
 def check_network(seed):
@@ -104,10 +119,11 @@ def check_network(seed):
         start, finish, samples = roads[int(row["road"])]
         assert words[1:4] == [row["road"], str(start), str(finish)]
         points = [tuple(map(Fraction, word.split(":"))) for word in words if ":" in word]
-        hills = sum(Fraction(word[1:]) for word in words if word.startswith("~"))
+        shares = [Fraction(then[1:]) if "~" in then else 0 for word, then in zip(words, words[1:]) if ":" in word]
         assert heights.setdefault(start, points[0][1]) == points[0][1]
         assert heights.setdefault(finish, points[-1][1]) == points[-1][1]
-        check_road(truck, step, tolerance, samples, points, hills, row)
+        check_road(truck, step, tolerance, samples, points, sum(shares), row)
+        check_hills(step, samples, points, shares)
 
 
 for seed in range(100):
