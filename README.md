@@ -71,6 +71,8 @@ about 2 seconds and 870 MB of memory. With the truck above, its total estimate r
 - No road costs less than its samples do, in either direction, and none has less climbing.
 - With one step less of hidden climbing, a road that has any would cost too little in some direction.
 - Between its junctions, a road is within the tolerance of every sample.
+- Each span records its own hills to within a step, until the road's hidden climbing runs out. Only
+  the last span may have more.
 - Every road keeps its ids and its exact length.
 - Each junction has one height, and every road there ends at it. So every closed loop descends exactly
   as much as it climbs.
@@ -83,6 +85,6 @@ the same network. That's what carries the proofs over to the file. Looking up a 
 their ids is checked too.
 
 **Only tested:** that compression finishes, which height a
-junction gets, which span a hill is recorded in, that a damaged file is refused, that a save is all or
+junction gets, that a damaged file is refused, that a save is all or
 nothing, reading the samples and options, and printing the report and the listing. test/model.py checks
 the printed results with exact fractions, and test/large.py runs a million roads.

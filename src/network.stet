@@ -2,7 +2,7 @@
 import parallel
 import ./breakpoints { Ends, Margin, Precision }
 import ./energy { Truck }
-import ./profile { Profile, hides_just_enough, stays_near }
+import ./profile { Profile, hides_just_enough, records_hills_in_place, stays_near }
 import ./survey { Id }
 import ./terrain { Height }
 
@@ -41,6 +41,7 @@ spec fn stands_for(
     and profile.finish().distance == samples[samples.size - 1].distance
     and hides_just_enough(profile, samples, precision.step, truck)
     and stays_near(profile.points, samples, precision.tolerance)
+    and records_hills_in_place(profile, samples, precision.step)
 }
 
 pub fn compress(surveyed: [survey.Road], precision: Precision, truck: Truck) -> Network {

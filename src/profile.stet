@@ -4,8 +4,8 @@ part proofs/profile
 import ./breakpoints { Ends, Precision, fits }
 import ./energy { Truck, covers }
 import ./terrain {
-  Point, Terrain, goes_forward, is_surveyed, later_is_farther, passes_near, total_climb,
-  total_descent,
+  Point, Terrain, goes_forward, hills_between, is_surveyed, later_is_farther, passes_near,
+  total_climb, total_descent,
 }
 
 pub type Climb = Int where it >= 0
@@ -50,6 +50,25 @@ pub spec fn stays_near(points: [Point], samples: [Point], tolerance: Int) -> Boo
   }
 }
 
+// Whether each span records the hills of the samples under it.
+pub spec fn records_hills_in_place(profile: Profile, samples: [Point], step: Int) -> Bool {
+  points = profile.points
+  hills = range_list(0, points.size - 1)
+    .map(span => hills_between(samples, points[span].distance, points[span + 1].distance))
+  shares_match(profile.hidden, hills, step)
+}
+
+// Whether each share is within a step of its span's hills. The last may be more. One may be less
+// only where the total has run out, and was too little for the hills up to there.
+spec fn shares_match(shares: [Int], hills: [Int], step: Int) -> Bool {
+  shares.size == hills.size and every span in 0..shares.size {
+    has_run_out =
+      shares[..span + 1].sum() == shares.sum() and shares.sum() < hills[..span + 1].sum()
+    (shares[span] < hills[span] + step or span == shares.size - 1)
+      and (shares[span] > hills[span] - step or has_run_out)
+  }
+}
+
 pub fn compress(samples: [Point], ends: Ends, precision: Precision, truck: Truck) -> Profile {
   require samples.size >= 2
   proved require is_surveyed(samples)
@@ -61,12 +80,14 @@ pub fn compress(samples: [Point], ends: Ends, precision: Precision, truck: Truck
 
   claim hides_just_enough(result, samples, precision.step, truck)
   claim stays_near(result.points, samples, precision.tolerance)
+  claim records_hills_in_place(result, samples, precision.step)
 
   chosen = breakpoints.choose(samples, ends, precision)
   points = chosen.map(at => precision.bend_at(samples, at, ends))
   proof fitting_spans_stay_near(samples, chosen, points, ends, precision)
   steps = truck.hidden_steps_needed(Terrain.along(points), Terrain.along(samples), precision.step)
   hidden = share_out(steps * precision.step, samples, chosen, precision.step)
+  proof spans_hold_the_chosen_samples(samples, chosen, points)
   Profile { points, hidden }
 }
 
@@ -77,11 +98,21 @@ pub fn compress(samples: [Point], ends: Ends, precision: Precision, truck: Truck
 // This works on running totals. Rounding up each span by itself would add a little for every span.
 fn share_out(total: Int, samples: [Point], chosen: [Int], step: Int) -> List<Climb> {
   require total >= 0, step > 0, chosen.size >= 2
+  proved require is_surveyed(samples), picks_in_order(chosen, samples)
   claim result.size == chosen.size - 1 and result.sum() == total
+  claim shares_match(result, hills_of_spans(samples, chosen), step)
 
+  spec each_span = hills_of_spans(samples, chosen)
   var shares = List<Climb>(), given = 0, hills = 0
   for span in 0..chosen.size - 2 {
     invariant shares.size == span and shares.sum() == given and given <= total
+    invariant hills == each_span[..span].sum() and hills >= 0
+    invariant given == min(hills.ceil_div(step) * step, total)
+    invariant every i in 0..span { shares[i] < each_span[i] + step }
+    invariant every i in 0..span {
+      shares[i] > each_span[i] - step
+        or (shares[..i + 1].sum() == total and total < each_span[..i + 1].sum())
+    }
 
     surveyed = Terrain.along(samples[chosen[span]..chosen[span + 1] + 1])
     hills += min(surveyed.climb, surveyed.descent)

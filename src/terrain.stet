@@ -63,6 +63,12 @@ pub spec fn total_descent(points: [Point]) -> Int {
   total_descent(points[..last]) + max(points[last - 1].height - points[last].height, 0)
 }
 
+// How far the road goes up and also comes down between two distances, beyond a steady slope.
+pub spec fn hills_between(samples: [Point], from: Int, to: Int) -> Int {
+  under = samples.filter(sample => from <= sample.distance <= to)
+  min(total_climb(under), total_descent(under))
+}
+
 pub proof fn net_climb_is_the_rise(points: [Point]) {
   require points.size > 0
   claim total_climb(points) - total_descent(points)

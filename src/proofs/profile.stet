@@ -73,3 +73,52 @@ proof fn a_bend_is_near(from: Point, to: Point, sample: Point, tolerance: Int) {
   mul_monotonic(sample.height - tolerance, height, to.distance - from.distance)
   mul_monotonic(height, sample.height + tolerance, to.distance - from.distance)
 }
+
+spec fn picks_in_order(chosen: [Int], samples: [Point]) -> Bool {
+  every i in 1..chosen.size { 0 <= chosen[i - 1] < chosen[i] < samples.size }
+}
+
+spec fn hills_under(samples: [Point], start: Int, end: Int) -> Int {
+  claim result >= 0
+
+  if not (0 <= start <= end < samples.size) { return 0 }
+  min(total_climb(samples[start..end + 1]), total_descent(samples[start..end + 1]))
+}
+
+spec fn hills_of_spans(samples: [Point], chosen: [Int]) -> [Int] {
+  range_list(0, chosen.size - 1).map(span => hills_under(samples, chosen[span], chosen[span + 1]))
+}
+
+proof fn spans_hold_the_chosen_samples(samples: [Point], chosen: [Int], points: [Point]) {
+  require goes_forward(samples),
+    picks_in_order(chosen, samples),
+    points.size == chosen.size,
+    chosen.size >= 2
+  require every i, at in chosen {
+    0 <= at < samples.size and points[i].distance == samples[at].distance
+  }
+
+  claim hills_of_spans(samples, chosen) == range_list(0, points.size - 1)
+    .map(span => hills_between(samples, points[span].distance, points[span + 1].distance))
+
+  prove every span in 0..points.size - 1 {
+    hills_between(samples, points[span].distance, points[span + 1].distance)
+      == hills_under(samples, chosen[span], chosen[span + 1])
+  } by {
+    a_range_of_distances_is_a_slice(samples, chosen[span], chosen[span + 1], samples.size)
+  }
+}
+
+proof fn a_range_of_distances_is_a_slice(samples: [Point], start: Int, end: Int, count: Int) {
+  require goes_forward(samples), 0 <= start <= end < samples.size, 0 <= count <= samples.size
+  claim samples[..count].filter(
+    sample => samples[start].distance <= sample.distance <= samples[end].distance
+  ) == samples[min(start, count)..min(end + 1, count)]
+
+  if count > 0 {
+    last = count - 1
+    a_range_of_distances_is_a_slice(samples, start, end, last)
+    later_is_farther(samples, min(last, start), max(last, start))
+    later_is_farther(samples, min(last, end), max(last, end))
+  }
+}
