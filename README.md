@@ -67,7 +67,8 @@ On four cores, a made-up grid of a million roads with 57 million samples (636 MB
 about 2 seconds and 870 MB of memory. With the truck above, its total estimate rises by 0.8%.
 
 ## How sure it is
-**Proved,** whenever compression finishes, for any samples and truck:
+**Proved,** for any samples within the limits and any truck:
+- Compression finishes, with no crash or overflow, short of running out of memory.
 - No road costs less than its samples do, in either direction, and none has less climbing.
 - With one step less of hidden climbing, a road that has any would cost too little in some direction.
 - Between its junctions, a road is within the tolerance of every sample.
@@ -81,10 +82,9 @@ It's also proved that no file can crash the decoder, short of running out of mem
 with an uneven junction.
 
 **Checked on every run:** before it saves, `pack` decodes the new file and stops unless that gives
-the same network. That's what carries the proofs over to the file. Looking up a road's junctions by
-their ids is checked too.
+the same network. That's what carries the proofs over to the file.
 
-**Only tested:** that compression finishes, which height a
+**Only tested:** which height a
 junction gets, that a damaged file is refused, that a save is all or
 nothing, reading the samples and options, and printing the report and the listing. test/model.py checks
 the printed results with exact fractions, and test/large.py runs a million roads.

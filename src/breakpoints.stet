@@ -14,6 +14,8 @@ pub data Ends { start: Height, finish: Height }
 
 // Returns the nearest multiple of the step. A tie goes up.
 pub fn Precision.round(self, height: Height) -> Height {
+  require -max_sample_height <= height <= max_sample_height
+  claim never panics
   claim result % @step == 0 and 2 * (result - height).abs() <= @step
 
   i32((height + @step / 2).floor_div(@step) * @step)
@@ -46,6 +48,8 @@ pub spec fn fits(samples: [Point], start: Int, end: Int, ends: Ends, precision: 
 pub fn choose(samples: [Point], ends: Ends, precision: Precision) -> List<Int> {
   require samples.size >= 2
   proved require is_surveyed(samples)
+  claim never panics
+  claim result.size <= samples.size
   claim result.size >= 2 and result[0] == 0 and result[result.size - 1] == samples.size - 1
   claim every i in 1..result.size { fits(samples, result[i - 1], result[i], ends, precision) }
 
@@ -67,6 +71,7 @@ const patience = 64
 fn span_end(samples: [Point], start: Int, ends: Ends, precision: Precision) -> Int {
   require 0 <= start < samples.size - 1
   proved require is_surveyed(samples)
+  claim never panics
   claim start < result < samples.size
   claim fits(samples, start, result, ends, precision)
 

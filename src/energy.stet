@@ -1,7 +1,14 @@
 // The truck's energy model, and how much hidden climbing keeps an estimate from being too hopeful.
-import ./terrain { Terrain }
+part proofs/energy
+
+import ./terrain {
+  Point, Terrain, length_of, max_sample_height, max_surveyed_climb, total_climb, total_descent,
+}
 
 pub const max_rate = 100_000_000
+
+// No road needs more hidden climbing than this, and with it a road's total still fits in an Int.
+pub const max_hidden = 1 << 60
 
 // In milliwatt-hours.
 pub type Rate = Int where 0 <= it <= max_rate
@@ -13,6 +20,15 @@ pub data Truck { flat: Rate, climb: Rate, regen: Rate } where regen < climb
 // The model itself, in nanowatt-hours. It's negative if the drive charges the battery.
 pub spec fn model_energy(truck: Truck, length: Int, climb: Int, descent: Int) -> Int {
   truck.flat * length + 1000 * (truck.climb * climb - truck.regen * descent)
+}
+
+// The model's estimates for driving over these points and these hills, in each direction.
+pub spec fn forward_energy(truck: Truck, points: [Point], hills: Int) -> Int {
+  model_energy(truck, length_of(points), total_climb(points) + hills, total_descent(points) + hills)
+}
+
+pub spec fn backward_energy(truck: Truck, points: [Point], hills: Int) -> Int {
+  model_energy(truck, length_of(points), total_descent(points) + hills, total_climb(points) + hills)
 }
 
 // Whether `coded` with these hills added costs at least as much as `surveyed`, in both directions.
@@ -39,6 +55,12 @@ pub fn Truck.energy(self, drive: Terrain) -> i128 {
 // recovered.
 pub fn Truck.hidden_steps_needed(self, coded: Terrain, surveyed: Terrain, step: Int) -> Int {
   require coded.length == surveyed.length, step > 0
+  proved require step <= max_sample_height
+  proved require surveyed.climb <= max_surveyed_climb, surveyed.descent <= max_surveyed_climb
+  proved require (surveyed.climb - surveyed.descent).abs() <= 4 * max_sample_height
+  proved require (coded.climb - coded.descent).abs() <= 4 * max_sample_height
+  claim never panics
+  claim result * step <= max_hidden
   claim result >= 0 and covers(self, coded, result * step, surveyed)
   claim result == 0 or not covers(self, coded, (result - 1) * step, surveyed)
 
@@ -48,6 +70,14 @@ pub fn Truck.hidden_steps_needed(self, coded: Terrain, surveyed: Terrain, step: 
   if shortfall <= 0 { return 0 }
 
   energy_per_step = 1000 * i128(@climb - @regen) * step
+  proof shortfall_is_bounded(self, coded, surveyed)
+  prove shortfall <= 1000 * (@climb - @regen) * (max_hidden - max_sample_height)
+  proof quotient_is_bounded(
+    shortfall,
+    1000 * (@climb - @regen),
+    step,
+    max_hidden - max_sample_height,
+  )
   Int((shortfall + energy_per_step - 1) / energy_per_step)
 }
 

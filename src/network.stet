@@ -4,7 +4,7 @@ import ./breakpoints { Ends, Margin, Precision }
 import ./energy { Truck }
 import ./profile { Profile, hides_just_enough, records_hills_in_place, stays_near }
 import ./survey { Id }
-import ./terrain { Height }
+import ./terrain { Height, is_sample_height }
 
 pub data Junction { id: Id, height: Height }
 
@@ -45,6 +45,9 @@ spec fn stands_for(
 }
 
 pub fn compress(surveyed: [survey.Road], precision: Precision, truck: Truck) -> Network {
+  claim never panics
+  claim terminates
+
   claim result.truck == truck
     and result.step == precision.step
     and result.roads.size == surveyed.size
@@ -66,6 +69,10 @@ fn compress_road(
   precision: Precision,
   truck: Truck,
 ) -> Road {
+  proved require ids_rise(junctions),
+    is_listed(surveyed.from, junctions),
+    is_listed(surveyed.to, junctions)
+  claim never panics
   claim stands_for(result, surveyed, junctions, precision, truck)
 
   from = position(junctions, surveyed.from)
@@ -85,20 +92,25 @@ pub spec fn ids_rise(junctions: [Junction]) -> Bool {
   }
 }
 
+spec fn is_listed(id: Id, junctions: [Junction]) -> Bool {
+  any junction in junctions { junction.id == id }
+}
+
 // Gives each junction the median of the heights that its roads give it, rounded. One road with a
 // bad end sample then doesn't tilt all the others.
 fn shared_junctions(surveyed: [survey.Road], precision: Precision) -> List<Junction> {
+  claim never panics
   claim ids_rise(result)
+  claim every road in surveyed { is_listed(road.from, result) and is_listed(road.to, result) }
 
-  var ends = List<Junction>()
-  for road in surveyed {
-    ends.push(Junction { id: road.from, height: road.samples[0].height })
-    ends.push(Junction { id: road.to, height: road.samples[road.samples.size - 1].height })
-  }
-
-  ends.sort_by_int(end => end.id)
+  ends = road_ends(surveyed)
   var junctions = List<Junction>(), heights = List<Height>()
   for i, end in ends {
+    invariant every height in heights { is_sample_height(height) }
+    invariant every done in ends[..i] {
+      is_listed(done.id, junctions) or (i < ends.size and done.id == ends[i].id)
+    }
+
     heights.push(end.height)
     if i + 1 < ends.size and ends[i + 1].id == end.id { continue }
     junctions.push(Junction { id: end.id, height: precision.round(median(edit heights)) })
@@ -108,17 +120,52 @@ fn shared_junctions(surveyed: [survey.Road], precision: Precision) -> List<Junct
   junctions
 }
 
+// Returns both ends of each road, with their samples' heights, in order of their junctions' ids.
+fn road_ends(surveyed: [survey.Road]) -> List<Junction> {
+  claim never panics
+  claim every i in 0..result.size {
+    every j in 0..i { result[j].id <= result[i].id }
+  }
+
+  claim every end in result { is_sample_height(end.height) }
+  claim every road in surveyed { is_listed(road.from, result) and is_listed(road.to, result) }
+
+  var ends = List<Junction>()
+  for i, road in surveyed {
+    invariant ends.size == 2 * i
+    invariant every j in 0..i {
+      ends[2 * j].id == surveyed[j].from and ends[2 * j + 1].id == surveyed[j].to
+    }
+
+    invariant every end in ends { is_sample_height(end.height) }
+
+    ends.push(Junction { id: road.from, height: road.samples[0].height })
+    ends.push(Junction { id: road.to, height: road.samples[road.samples.size - 1].height })
+  }
+
+  prove every j in 0..surveyed.size {
+    is_listed(surveyed[j].from, ends) and is_listed(surveyed[j].to, ends)
+  } by {
+    prove ends[2 * j].id == surveyed[j].from and ends[2 * j + 1].id == surveyed[j].to
+  }
+
+  ends.sort_by_int(end => end.id)
+  ends
+}
+
 fn median(edit heights: [Height]) -> Height {
   require heights.size > 0
+  proved require every height in heights { is_sample_height(height) }
+  claim is_sample_height(result)
 
   heights.sort()
   (heights[(heights.size - 1) / 2] + heights[heights.size / 2]) >> 1
 }
 
 fn position(junctions: [Junction], id: Id) -> Size {
+  proved require ids_rise(junctions), is_listed(id, junctions)
+  claim never panics
   claim result < junctions.size and junctions[result].id == id
 
-  at = junctions.partition_point(junction => junction.id < id)
-  if junctions[at].id != id { panic("every road's junctions were listed") }
-  at
+  junctions.partition_point(junction => junction.id < id)
 }

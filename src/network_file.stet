@@ -22,7 +22,7 @@ import leb128
 import cursor/low_bits { Reader, Writer }
 import ./breakpoints { Margin }
 import ./columns { Natural }
-import ./energy { Rate, Truck }
+import ./energy { Rate, Truck, max_hidden }
 import ./network { Junction, Network, Road, is_joined }
 import ./profile { Climb, Profile }
 import ./survey { Id }
@@ -30,9 +30,6 @@ import ./terrain { Distance, Height, Point }
 
 const signature = "RCP1"
 const checksum_size = 4
-
-// No survey needs this much on one road, and with it a road's total climbing still fits in an Int.
-const max_hidden = 1 << 60
 
 pub type Damaged = wrong_signature | wrong_checksum | malformed
 

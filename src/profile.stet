@@ -1,11 +1,11 @@
 // One compressed road: its breakpoints, and the climbing that's hidden between them.
 part proofs/profile
 
-import ./breakpoints { Ends, Precision, fits }
-import ./energy { Truck, covers }
+import ./breakpoints { Ends, Margin, Precision, fits }
+import ./energy { Truck, backward_energy, forward_energy, max_hidden }
 import ./terrain {
-  Point, Terrain, goes_forward, hills_between, is_surveyed, later_is_farther, passes_near,
-  total_climb, total_descent,
+  Point, Terrain, a_survey_is_bounded, goes_forward, hills_between, is_surveyed, later_is_farther,
+  max_sample_height, passes_near, total_climb, total_descent,
 }
 
 pub type Climb = Int where it >= 0
@@ -30,11 +30,14 @@ pub fn Profile.terrain(self) -> Terrain {
 // Whether the profile is no cheaper than the samples in either direction, and would be with a step
 // less of hidden climbing.
 pub spec fn hides_just_enough(profile: Profile, samples: [Point], step: Int, truck: Truck) -> Bool {
-  coded = Terrain.along(profile.points)
-  surveyed = Terrain.along(samples)
   hills = profile.hidden.sum()
-  covers(truck, coded, hills, surveyed)
-    and (hills == 0 or not covers(truck, coded, hills - step, surveyed))
+  costs_enough(profile.points, hills, samples, truck)
+    and (hills == 0 or not costs_enough(profile.points, hills - step, samples, truck))
+}
+
+spec fn costs_enough(points: [Point], hills: Int, samples: [Point], truck: Truck) -> Bool {
+  forward_energy(truck, points, hills) >= forward_energy(truck, samples, 0)
+    and backward_energy(truck, points, hills) >= backward_energy(truck, samples, 0)
 }
 
 // Whether the line through the points is within tolerance of every sample but the two at the
@@ -72,6 +75,7 @@ spec fn shares_match(shares: [Int], hills: [Int], step: Int) -> Bool {
 pub fn compress(samples: [Point], ends: Ends, precision: Precision, truck: Truck) -> Profile {
   require samples.size >= 2
   proved require is_surveyed(samples)
+  claim never panics
 
   // The road keeps its exact length, and ends at its junctions' heights.
   claim result.start() == Point { distance: samples[0].distance, height: ends.start }
@@ -81,7 +85,9 @@ pub fn compress(samples: [Point], ends: Ends, precision: Precision, truck: Truck
   claim hides_just_enough(result, samples, precision.step, truck)
   claim stays_near(result.points, samples, precision.tolerance)
   claim records_hills_in_place(result, samples, precision.step)
+  claim result.hidden.sum() <= max_hidden
 
+  proof a_survey_is_bounded(samples)
   chosen = breakpoints.choose(samples, ends, precision)
   points = chosen.map(at => precision.bend_at(samples, at, ends))
   proof fitting_spans_stay_near(samples, chosen, points, ends, precision)
@@ -96,17 +102,20 @@ pub fn compress(samples: [Point], ends: Ends, precision: Precision, truck: Truck
 // measured on the samples alone, so that neither of those can push it out of its span.
 //
 // This works on running totals. Rounding up each span by itself would add a little for every span.
-fn share_out(total: Int, samples: [Point], chosen: [Int], step: Int) -> List<Climb> {
-  require total >= 0, step > 0, chosen.size >= 2
+fn share_out(total: Int, samples: [Point], chosen: [Int], step: Margin) -> List<Climb> {
+  require total >= 0, chosen.size >= 2
   proved require is_surveyed(samples), picks_in_order(chosen, samples)
+  claim never panics
   claim result.size == chosen.size - 1 and result.sum() == total
   claim shares_match(result, hills_of_spans(samples, chosen), step)
 
+  proof a_survey_is_bounded(samples)
   spec each_span = hills_of_spans(samples, chosen)
   var shares = List<Climb>(), given = 0, hills = 0
   for span in 0..chosen.size - 2 {
     invariant shares.size == span and shares.sum() == given and given <= total
     invariant hills == each_span[..span].sum() and hills >= 0
+    invariant hills <= 4 * max_sample_height * chosen[span]
     invariant given == min(hills.ceil_div(step) * step, total)
     invariant every i in 0..span { shares[i] < each_span[i] + step }
     invariant every i in 0..span {

@@ -2,7 +2,7 @@
 //
 //   ROAD FROM TO DISTANCE:HEIGHT DISTANCE:HEIGHT …
 import parallel
-import ./terrain { Point, is_surveyed, max_distance, max_sample_height }
+import ./terrain { Point, is_sample_height, is_surveyed, max_distance, max_sample_height }
 
 pub type Id = Int where it >= 0
 
@@ -105,6 +105,8 @@ fn Scanner.road(edit self) -> Road fails Problem {
   var samples = List<Point>()
   samples.reserve(@text.count(byte => byte == ':'))
   while @start_word() {
+    decreases max(@text.size - @at, 0)
+
     sample = @sample()
     if samples.last() is some(previous) {
       if sample.distance <= previous.distance { fail :out_of_order }
@@ -126,7 +128,7 @@ fn Scanner.id(edit self) -> Id fails Problem {
 }
 
 inline fn Scanner.sample(edit self) -> Point fails Problem {
-  claim if succeeds { -max_sample_height <= result.height <= max_sample_height }
+  claim if succeeds { is_sample_height(result.height) and @at > old @at }
 
   distance = @millimetres(max_distance, :bad_distance)
   if distance < 0 { fail :bad_distance }
@@ -138,6 +140,8 @@ inline fn Scanner.sample(edit self) -> Point fails Problem {
 
 // Reads a number of metres, exactly. It fails with `out_of_range` beyond the limit, on either side.
 inline fn Scanner.millimetres(edit self, limit: Int, out_of_range: Problem) -> Int fails Problem {
+  claim if succeeds { -limit <= result <= limit and @at > old @at }
+
   is_negative = @accept('-')
   var metres = @digit() else fail :bad_sample
   while @digit() is some(digit) {

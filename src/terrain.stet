@@ -28,12 +28,37 @@ pub proof fn later_is_farther(points: [Point], earlier: Int, later: Int) {
   if earlier < later { later_is_farther(points, earlier, later - 1) }
 }
 
+pub spec fn is_sample_height(height: Int) -> Bool {
+  -max_sample_height <= height <= max_sample_height
+}
+
 // Whether these could be the samples of a road, within the limits.
 pub spec fn is_surveyed(samples: [Point]) -> Bool {
   samples.size >= 2
     and samples[0].distance == 0
     and goes_forward(samples)
-    and every sample in samples { -max_sample_height <= sample.height <= max_sample_height }
+    and every sample in samples { is_sample_height(sample.height) }
+}
+
+// A road has at most one sample for each millimetre, which limits how far it can climb.
+pub const max_surveyed_climb = 2 * max_sample_height * max_distance
+
+pub proof fn a_survey_is_bounded(samples: [Point]) {
+  require is_surveyed(samples)
+  claim samples.size <= max_distance + 1
+  claim total_climb(samples) <= max_surveyed_climb and total_descent(samples) <= max_surveyed_climb
+
+  later_is_farther(samples, 0, samples.size - 1)
+  each_rise_is_bounded(samples)
+}
+
+proof fn each_rise_is_bounded(samples: [Point]) {
+  require samples.size > 0
+  require every sample in samples { is_sample_height(sample.height) }
+  claim total_climb(samples) <= 2 * max_sample_height * (samples.size - 1)
+  claim total_descent(samples) <= 2 * max_sample_height * (samples.size - 1)
+
+  if samples.size > 1 { each_rise_is_bounded(samples[..samples.size - 1]) }
 }
 
 // Whether the straight line from `from` to `to` passes within `tolerance` above or below the
@@ -47,8 +72,12 @@ pub spec fn passes_near(from: Point, to: Point, sample: Point, tolerance: Int) -
 // All that the energy model needs to know about a drive.
 pub data Terrain { length: Distance, climb: Int, descent: Int } where climb >= 0, descent >= 0
 
+pub spec fn length_of(points: [Point]) -> Int {
+  if points.is_empty() { 0 } else { points[points.size - 1].distance - points[0].distance }
+}
+
 pub spec fn total_climb(points: [Point]) -> Int {
-  claim result >= 0
+  claim 0 <= result <= 4 * max_sample_height * max(points.size - 1, 0)
 
   if points.size < 2 { return 0 }
   last = points.size - 1
@@ -56,7 +85,7 @@ pub spec fn total_climb(points: [Point]) -> Int {
 }
 
 pub spec fn total_descent(points: [Point]) -> Int {
-  claim result >= 0
+  claim 0 <= result <= 4 * max_sample_height * max(points.size - 1, 0)
 
   if points.size < 2 { return 0 }
   last = points.size - 1
@@ -80,6 +109,8 @@ pub proof fn net_climb_is_the_rise(points: [Point]) {
 // Measures the drive from the first point to the last, in straight lines between neighbors.
 pub fn Terrain.along(points: [Point]) -> Terrain {
   require points.size > 0, points[0].distance <= points[points.size - 1].distance
+  require points.size <= max_distance + 1
+  claim never panics
   claim result.length == points[points.size - 1].distance - points[0].distance
   claim result.climb == total_climb(points) and result.descent == total_descent(points)
   claim result.climb - result.descent == points[points.size - 1].height - points[0].height
