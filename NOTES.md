@@ -26,10 +26,11 @@
 - Input with no roads gives an empty network.
 - Roads and junctions are printed in order of their ids. Forward is from a road's first junction.
 - An estimate is negative if the road charges the battery, which is never taken to be full.
-- Printed energies are rounded up to a thousandth of a watt-hour.
+- Printed energies are rounded up to a thousandth of a watt-hour. A total is rounded once, so it can be
+  less than the sum of its rows.
 - A hill is recorded in the span that hides it, to within rounding. Whatever else a road needs, as for
   a moved junction, goes in its last span. If rounding or a moved junction has already added climbing,
   rule 4 may leave less than the hills, and then it's the later spans that go short.
 - The summary names the road end that moved farthest to meet its junction, which may be beyond the
-  tolerance.
+  tolerance. Of a tie it names the first, and it has no such line if no end moved.
 - `pack` replaces its output file all at once, before it reports, and won't write over its own input.

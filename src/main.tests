@@ -51,6 +51,31 @@ test "pack reports each road in both directions" with scenarios {
   })
 }
 
+fn summary_of(roads: Str, options: Str = lorry) -> List<Text> {
+  run_command("pack - -o net {options}", input: roads).stderr.lines().map(line => copy line)
+}
+
+test "the summary names the first of the ends that moved farthest, up or down" with scenarios {
+  with_tool(() => {
+    expect summary_of("2 7 8 0:3 9:0\n1 9 7 0:0 9:1\n3 7 6 0:2 9:0")[3]
+      == "largest change at a junction: 1.000 m, to road 1 at junction 7"
+    expect summary_of("2 7 8 0:3.5 9:0\n1 9 7 0:0 9:1\n3 7 6 0:2 9:0")[3]
+      == "largest change at a junction: 1.500 m, to road 2 at junction 7"
+    expect summary_of("1 7 8 0:0.04 9:0.06")[3]
+      == "largest change at a junction: 0.040 m, to road 1 at junction 7"
+    expect summary_of("1 7 8 0:0 9:0.1").size == 3
+  })
+}
+
+test "a total is rounded once, and not for each road" with scenarios {
+  with_tool(() => {
+    // Each road takes 0.0004 Wh, which its row gives as 0.001.
+    roads = "1 1 2 0:0 0.4:0\n2 2 3 0:0 0.4:0\n3 3 4 0:0 0.4:0"
+    expect summary_of(roads, "--flat 1 --climb 2 --regen 1")[1]
+      == "forward: 0.002 Wh, which is 0.000 Wh more than the samples give"
+  })
+}
+
 test "at the finest precision, no estimate changes" with scenarios {
   with_tool(() => {
     road = "1 1 2 0:0 1:0.001 2:0 3:5.123 4:0"

@@ -8,6 +8,7 @@ import csv
 import math
 import os
 import random
+import statistics
 import subprocess
 from fractions import Fraction
 
@@ -15,7 +16,7 @@ from fractions import Fraction
 def run(*arguments, text=""):
     done = subprocess.run([os.environ["PROGRAM"], *arguments], input=text, text=True, capture_output=True)
     assert done.returncode == 0, (arguments, done.stderr)
-    return done.stdout.splitlines()
+    return done.stdout.splitlines(), done.stderr.splitlines()
 
 
 def decimal(number):
@@ -68,10 +69,11 @@ def check_road(truck, step, tolerance, samples, points, hills, row):
     assert (points[0][0], points[-1][0]) == (0, samples[-1][0])
     assert Fraction(row["length_m"]) == samples[-1][0] and Fraction(row["hidden_climb_m"]) == hills
 
-    margins = []
+    margins, energies = [], {}
     for direction, order in ("forward", 1), ("backward", -1):
         before, after = energy(truck, samples[::order]), energy(truck, points[::order], hills)
         assert after >= before
+        energies[direction] = before, after
         assert Fraction(row[f"{direction}_wh"]) == round_up(after)
         assert Fraction(row[f"{direction}_extra_wh"]) == round_up(after - before)
         margins.append(energy(truck, points[::order], hills - step) - before)
@@ -81,6 +83,7 @@ def check_road(truck, step, tolerance, samples, points, hills, row):
         assert x0 < x1
         for x, h in between(samples[1:-1], x0, x1):
             assert abs(h0 + (h1 - h0) * (x - x0) / (x1 - x0) - h) <= tolerance
+    return energies
 
 
 def check_hills(step, samples, points, shares):
@@ -92,6 +95,38 @@ def check_hills(step, samples, points, shares):
         passed += Fraction(travelled - abs(heights[-1] - heights[0]), 2)
         recorded += share
         assert recorded == min(math.ceil(passed / step) * step, total)
+
+
+def road_ends(roads):
+    """Each end's road, junction and sampled height, in the order that the report has them."""
+    for road, (start, finish, samples) in sorted(roads.items()):
+        yield road, start, samples[0][1]
+        yield road, finish, samples[-1][1]
+
+
+def check_junctions(step, roads, heights, listing):
+    assert [line for line in listing if line.startswith("junction ")] == [
+        f"junction {junction} {decimal(height)}" for junction, height in sorted(heights.items())
+    ]
+    for junction, height in heights.items():
+        median = statistics.median(h for _, at, h in road_ends(roads) if at == junction)
+        assert height % step == 0 and abs(height - median) <= step / 2
+
+
+def expected_summary(roads, heights, breakpoints, energies):
+    samples = sum(len(samples) for _, _, samples in roads.values())
+    size = f"{os.path.getsize('net'):,} bytes, with {breakpoints:,} breakpoints for {samples:,} samples"
+    lines = [f"{len(roads)} roads and {len(heights)} junctions in {size}"]
+    for direction in "forward", "backward":
+        before, after = map(sum, zip(*(road[direction] for road in energies)))
+        total, extra = decimal(round_up(after)), decimal(round_up(after - before))
+        lines.append(f"{direction}: {total} Wh, which is {extra} Wh more than the samples give")
+
+    changes = [(abs(heights[junction] - h), road, junction) for road, junction, h in road_ends(roads)]
+    change, road, junction = max(changes, key=lambda change: change[0])
+    if change > 0:
+        lines.append(f"largest change at a junction: {decimal(change)} m, to road {road} at junction {junction}")
+    return lines
 
 
 def check_network(seed):
@@ -110,11 +145,13 @@ def check_network(seed):
         f"{road} {start} {finish} {' '.join(f'{decimal(x)}:{decimal(h)}' for x, h in samples)}\n"
         for road, (start, finish, samples) in roads.items()
     )
-    report = run("pack", "-", "-o", "net", *(f"--{name}={decimal(n)}" for name, n in options.items()), text=text)
-    listed = [line.split() for line in run("unpack", "net") if line.startswith("road ")]
+    flags = [f"--{name}={decimal(n)}" for name, n in options.items()]
+    report, summary = run("pack", "-", "-o", "net", *flags, text=text)
+    listing, _ = run("unpack", "net")
+    listed = [line.split() for line in listing if line.startswith("road ")]
     assert [int(words[1]) for words in listed] == sorted(roads)
 
-    heights = {}
+    heights, breakpoints, energies = {}, 0, []
     for words, row in zip(listed, csv.DictReader(report), strict=True):
         start, finish, samples = roads[int(row["road"])]
         assert words[1:4] == [row["road"], str(start), str(finish)]
@@ -122,8 +159,14 @@ def check_network(seed):
         shares = [Fraction(then[1:]) if "~" in then else 0 for word, then in zip(words, words[1:]) if ":" in word]
         assert heights.setdefault(start, points[0][1]) == points[0][1]
         assert heights.setdefault(finish, points[-1][1]) == points[-1][1]
-        check_road(truck, step, tolerance, samples, points, sum(shares), row)
+        energies.append(check_road(truck, step, tolerance, samples, points, sum(shares), row))
         check_hills(step, samples, points, shares)
+        assert (int(row["samples"]), int(row["breakpoints"])) == (len(samples), len(points))
+        assert (words[5], words[7]) == (row["forward_wh"], row["backward_wh"])
+        breakpoints += len(points)
+
+    check_junctions(step, roads, heights, listing)
+    assert summary == expected_summary(roads, heights, breakpoints, energies)
 
 
 for seed in range(100):
