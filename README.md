@@ -78,6 +78,9 @@ about 2 seconds and 870 MB of memory. With the truck above, its total estimate r
 - Each junction has one height, and every road there ends at it. So every closed loop descends exactly
   as much as it climbs.
 
+The report's figures are proved as far as the numbers that get printed. A row's energies are the
+model's, a total is the sum over all roads, and the road end that the summary names moved the farthest.
+
 It's also proved that no file can crash the decoder, short of running out of memory, or give a network
 with an uneven junction.
 

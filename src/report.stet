@@ -1,7 +1,7 @@
 // The text that the commands print: what compression did to each road's energy, and what a network
 // holds.
 import parallel
-import ./energy { Truck }
+import ./energy { Truck, backward_energy, forward_energy }
 import ./network { Network }
 import ./survey
 import ./terrain { Terrain }
@@ -12,7 +12,20 @@ data Comparison { forward: Estimate, backward: Estimate }
 
 fn Estimate.extra(self) -> i128 { @compressed - @surveyed }
 
+spec fn forward_estimate(truck: Truck, road: network.Road) -> Int {
+  forward_energy(truck, road.profile.points, road.profile.hidden.sum())
+}
+
+spec fn backward_estimate(truck: Truck, road: network.Road) -> Int {
+  backward_energy(truck, road.profile.points, road.profile.hidden.sum())
+}
+
 fn compare(truck: Truck, surveyed: survey.Road, compressed: network.Road) -> Comparison {
+  claim result.forward.surveyed == forward_energy(truck, surveyed.samples, 0)
+  claim result.backward.surveyed == backward_energy(truck, surveyed.samples, 0)
+  claim result.forward.compressed == forward_estimate(truck, compressed)
+  claim result.backward.compressed == backward_estimate(truck, compressed)
+
   before = Terrain.along(surveyed.samples)
   after = compressed.profile.terrain()
   Comparison {
@@ -58,12 +71,11 @@ pub fn summary(surveyed: [survey.Road], network: Network, file_size: Int) -> Tex
   samples = surveyed.sum(road => road.samples.size).with_commas()
   kept = network.roads.sum(road => road.profile.points.size).with_commas()
   size = "{file_size.with_commas()} bytes, with {kept} breakpoints for {samples} samples"
-  comparisons =
-    parallel.filled_by(surveyed.size, i => compare(network.truck, surveyed[i], network.roads[i]))
+  total = compare_all(network.truck, surveyed, network.roads)
   var lines: List<Text> = [
     "{roads} and {junctions} in {size}",
-    total_line("forward", comparisons, comparison => comparison.forward),
-    total_line("backward", comparisons, comparison => comparison.backward),
+    total_line("forward", total.forward),
+    total_line("backward", total.backward),
   ]
 
   if largest_shift(surveyed, network) is some(shift) {
@@ -74,24 +86,76 @@ pub fn summary(surveyed: [survey.Road], network: Network, file_size: Int) -> Tex
   lines.join("\n")
 }
 
-fn total_line(direction: Str, comparisons: [Comparison], pick: fn(Comparison) -> Estimate) -> Text {
-  var total: i128 = 0, extra: i128 = 0
-  for comparison in comparisons {
-    estimate = pick(comparison)
-    total += estimate.compressed
-    extra += estimate.extra()
-  }
+fn total_line(direction: Str, total: Estimate) -> Text {
+  extra = "{watt_hours(total.extra())} Wh more than the samples give"
+  "{direction}: {watt_hours(total.compressed)} Wh, which is {extra}"
+}
 
-  "{direction}: {watt_hours(total)} Wh, which is {watt_hours(extra)} Wh more than the samples give"
+// Adds up the estimates for driving every road once.
+fn compare_all(truck: Truck, surveyed: [survey.Road], roads: [network.Road]) -> Comparison {
+  require surveyed.size == roads.size
+  claim result.forward.surveyed == surveyed.sum(road => forward_energy(truck, road.samples, 0))
+  claim result.backward.surveyed == surveyed.sum(road => backward_energy(truck, road.samples, 0))
+  claim result.forward.compressed == roads.sum(road => forward_estimate(truck, road))
+  claim result.backward.compressed == roads.sum(road => backward_estimate(truck, road))
+
+  comparisons = parallel.filled_by(roads.size, i => compare(truck, surveyed[i], roads[i]))
+  Comparison {
+    forward: Estimate {
+      surveyed: comparisons.sum(road => road.forward.surveyed),
+      compressed: comparisons.sum(road => road.forward.compressed),
+    },
+    backward: Estimate {
+      surveyed: comparisons.sum(road => road.backward.surveyed),
+      compressed: comparisons.sum(road => road.backward.compressed),
+    },
+  }
 }
 
 // How far a road's end was moved to meet its junction. A large shift points to a fault in the
 // survey, such as a bridge that's joined to the road below it.
 data Shift { size: Int, road: survey.Id, junction: survey.Id }
 
+spec fn start_moved(surveyed: survey.Road, road: network.Road) -> Int {
+  (road.profile.start().height - surveyed.samples[0].height).abs()
+}
+
+spec fn finish_moved(surveyed: survey.Road, road: network.Road) -> Int {
+  (road.profile.finish().height - surveyed.samples[surveyed.samples.size - 1].height).abs()
+}
+
+spec fn is_shift_of(shift: Shift, surveyed: survey.Road, road: network.Road) -> Bool {
+  is_start = shift.junction == surveyed.from and shift.size == start_moved(surveyed, road)
+  is_finish = shift.junction == surveyed.to and shift.size == finish_moved(surveyed, road)
+  shift.road == surveyed.id and (is_start or is_finish)
+}
+
 fn largest_shift(surveyed: [survey.Road], network: Network) -> Shift? {
+  require surveyed.size == network.roads.size
+
+  // No end moved farther, and so none moved at all if there's no result.
+  claim every i in 0..surveyed.size {
+    start_moved(surveyed[i], network.roads[i]) <= (result?.size else 0)
+      and finish_moved(surveyed[i], network.roads[i]) <= (result?.size else 0)
+  }
+
+  // The end that it names did move that far.
+  claim if result is some(shift) {
+    shift.size > 0
+      and any i in 0..surveyed.size { is_shift_of(shift, surveyed[i], network.roads[i]) }
+  }
+
   var largest: Shift? = none
   for i, road in surveyed {
+    invariant every j in 0..i {
+      start_moved(surveyed[j], network.roads[j]) <= (largest?.size else 0)
+        and finish_moved(surveyed[j], network.roads[j]) <= (largest?.size else 0)
+    }
+
+    invariant if largest is some(shift) {
+      shift.size > 0 and any j in 0..i { is_shift_of(shift, surveyed[j], network.roads[j]) }
+    }
+
     profile = network.roads[i].profile
     start = profile.start().height - road.samples[0].height
     finish = profile.finish().height - road.samples[road.samples.size - 1].height
