@@ -81,6 +81,9 @@ about 2 seconds and 870 MB of memory. With the truck above, its total estimate r
 The report's figures are proved as far as the numbers that get printed. A row's energies are the
 model's, a total is the sum over all roads, and the road end that the summary names moved the farthest.
 
+`pack` is proved to compress the roads that it read with the options that it was given, and to report
+on that same network only after it has saved it. It changes no file but `--out`.
+
 It's also proved that no file can crash the decoder, short of running out of memory, or give a network
 with an uneven junction.
 

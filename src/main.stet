@@ -49,7 +49,40 @@ table Exit     | code: u8 {
 
 type Failure { exit: Exit, message: Text }
 
+// Only pack changes a file, and only by a save, which is all or nothing.
+claim never uses files except [files.read, pack]
+
 fn pack(input: cli.FileOrDash, options: Pack) fails Failure {
+  claim never uses files except [files.read, io.save]
+
+  // The roads that were read are compressed, with the truck and the precision that were asked for.
+  claim before network.compress(roads, precision, truck) {
+    (any read_survey(_) returned read { read == roads })
+      and (truck.flat, truck.climb, truck.regen)
+        == (options.flat.units, options.climb.units, options.regen.units)
+      and (precision.step, precision.tolerance) == (options.step.units, options.tolerance.units)
+  }
+
+  // What's saved decodes to the result.
+  claim before io.save(path, bytes, _) {
+    path == options.out.path()
+      and last network.compress(_, _, _) returned made
+      and network_file.decode(bytes) == made
+  }
+
+  // The report is about the same roads and the same network, and comes after the save.
+  claim network.compress.calls.size <= 1
+  claim before report.write_rows(roads, reported, _) {
+    io.save returned _ and network.compress(roads, _, _) returned reported
+  }
+
+  claim before report.summary(roads, reported, size) {
+    network.compress(roads, _, _) returned reported
+      and any io.save(_, bytes, _) returned _ { size == bytes.size }
+  }
+
+  claim if succeeds { report.write_rows returned _ and report.summary called }
+
   surveyed = read_survey(open_samples(input, options.out.path())) catch e {
     fail match e {
       Failure(failure) => failure
