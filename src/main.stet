@@ -124,6 +124,8 @@ fn open_samples(input: cli.FileOrDash, out: Path) -> io.Reader {
 const batch_size = 1 << 22
 
 fn read_survey(take reader: io.Reader) -> List<survey.Road> {
+  claim if succeeds { survey.roads_in_order(result) }
+
   var parser = survey.Parser(), wanted = batch_size
   while reader.fill(wanted) >= wanted {
     if reader.buffered().find_last('\n') is some(line_end) {

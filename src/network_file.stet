@@ -23,10 +23,10 @@ import cursor/low_bits { Reader, Writer }
 import ./breakpoints { Margin }
 import ./columns { Natural }
 import ./energy { Rate, Truck, max_hidden }
-import ./network { Junction, Network, Road, is_joined }
+import ./network { Junction, Network, Road, ids_rise, is_joined }
 import ./profile { Climb, Profile }
 import ./survey { Id }
-import ./terrain { Distance, Height, Point }
+import ./terrain { Distance, Height, Point, goes_forward }
 
 const signature = "RCP1"
 const checksum_size = 4
@@ -58,8 +58,20 @@ data Columns {
   hidden: List<Natural> = [],
 }
 
+// The file has only the differences between ids and between distances, and can't store one that's
+// negative.
+spec fn is_storable(network: Network) -> Bool {
+  roads = network.roads
+  ids_rise(network.junctions)
+    and (every i in 1..roads.size { roads[i - 1].id < roads[i].id })
+    and every road in roads { goes_forward(road.profile.points) }
+}
+
 // The energy promise is proved of a Network, so this checks that the file gives the same one back.
 pub fn encode(network: Network) -> List<u8> {
+  proved require is_storable(network)
+  claim never panics except [encode]
+  claim terminates
   claim decode(result) == network
 
   file = seal(Columns.of(network))
@@ -69,16 +81,23 @@ pub fn encode(network: Network) -> List<u8> {
 }
 
 fn Columns.of(network: Network) -> Columns {
+  proved require is_storable(network)
+  claim never panics
+
   var stored = Columns {}
   var last_id = -1, last_height = 0
-  for junction in network.junctions {
+  for i, junction in network.junctions {
+    invariant last_id == if i == 0 { -1 } else { network.junctions[i - 1].id }
+
     stored.junction_ids.push(junction.id - 1 - last_id)
     stored.junction_heights.push(signed((junction.height - last_height) / network.step))
     (last_id, last_height) = (junction.id, junction.height)
   }
 
   var last_road_id = -1, last_from = 0
-  for road in network.roads {
+  for i, road in network.roads {
+    invariant last_road_id == if i == 0 { -1 } else { network.roads[i - 1].id }
+
     stored.road_ids.push(road.id - 1 - last_road_id)
     stored.froms.push(signed(road.from - last_from))
     stored.tos.push(signed(road.to - road.from))
@@ -93,6 +112,9 @@ fn Columns.of(network: Network) -> Columns {
 }
 
 fn Columns.add_profile(edit self, profile: Profile, step: Margin) {
+  proved require goes_forward(profile.points)
+  claim never panics
+
   points = profile.points
   @lengths.push(profile.finish().distance)
   @bend_counts.push(points.size - 2)
@@ -128,6 +150,7 @@ fn seal(stored: Columns) -> List<u8> {
 
 pub fn decode(file: [u8]) -> Network fails Damaged {
   claim never panics
+  claim terminates
   claim if succeeds {
     every road in result.roads { is_joined(road, result.junctions) }
   }

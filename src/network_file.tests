@@ -1,6 +1,7 @@
 import codec
 import ./breakpoints { Precision }
 import ./made_up { Strides, samples_from }
+import ./terrain { max_distance, max_sample_height }
 
 const lorry = Truck { flat: 1_000_000, climb: 125_000, regen: 75_000 }
 
@@ -93,4 +94,37 @@ test "a forged file is refused, or gives a network that can be driven" (position
 
   forged = decode(file) catch _ { return }
   for road in forged.roads { expect road.profile.terrain().length > 0 }
+}
+
+// Any road that the parser would accept, with heights that often lie at the limits.
+data WideLink { from: Place, to: Place, start: AnyHeight, later: Later }
+type Place = Int where 0 <= it <= 2
+type AnyHeight = Int where -max_sample_height <= it <= max_sample_height
+type AnyDistance = Int where 1 <= it <= max_distance
+type Later = List<(AnyDistance, AnyHeight)> where 1 <= it.size <= 12
+
+test "any survey within the limits can be stored" (
+  links: Map<Id, WideLink>,
+  junction_ids: [Id; 3],
+  step: Margin,
+  tolerance: Margin,
+  rates: [Rate; 3],
+) {
+  var surveyed = links.map((id, link) => {
+    var later = link.later.sorted()
+    later.dedup_by(sample => sample.0)
+    var samples: List<Point> = [Point { distance: 0, height: i32(link.start) }]
+    for (distance, height) in later {
+      samples.push(Point { distance: u32(distance), height: i32(height) })
+    }
+
+    survey.Road(id, junction_ids[link.from], junction_ids[link.to], samples)
+  })
+
+  surveyed.sort_by_int(road => road.id)
+  climb = max(rates[1], 1)
+  truck = Truck { flat: rates[0], climb, regen: min(rates[2], climb - 1) }
+  precision = Precision { step: min(step, 2 * tolerance), tolerance }
+  compressed = network.compress(surveyed, precision, truck)
+  expect decode(encode(compressed)) == compressed
 }
