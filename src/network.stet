@@ -2,7 +2,9 @@
 import parallel
 import ./breakpoints { Ends, Margin, Precision }
 import ./energy { Truck }
-import ./profile { Profile, hides_just_enough, records_hills_in_place, stays_near }
+import ./profile {
+  Profile, hides_just_enough, keeps_the_climbing, records_hills_in_place, stays_near,
+}
 import ./survey { Id }
 import ./terrain { Height, is_sample_height }
 
@@ -40,6 +42,7 @@ spec fn stands_for(
     and profile.start().distance == samples[0].distance
     and profile.finish().distance == samples[samples.size - 1].distance
     and hides_just_enough(profile, samples, precision.step, truck)
+    and keeps_the_climbing(profile, samples)
     and stays_near(profile.points, samples, precision.tolerance)
     and records_hills_in_place(profile, samples, precision.step)
 }

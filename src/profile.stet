@@ -2,7 +2,7 @@
 part proofs/profile
 
 import ./breakpoints { Ends, Margin, Precision, fits }
-import ./energy { Truck, backward_energy, forward_energy, max_hidden }
+import ./energy { Truck, backward_energy, covering_keeps_the_climbing, forward_energy, max_hidden }
 import ./terrain {
   Point, Terrain, a_survey_is_bounded, goes_forward, hills_between, is_surveyed, later_is_farther,
   max_sample_height, passes_near, total_climb, total_descent,
@@ -38,6 +38,12 @@ pub spec fn hides_just_enough(profile: Profile, samples: [Point], step: Int, tru
 spec fn costs_enough(points: [Point], hills: Int, samples: [Point], truck: Truck) -> Bool {
   forward_energy(truck, points, hills) >= forward_energy(truck, samples, 0)
     and backward_energy(truck, points, hills) >= backward_energy(truck, samples, 0)
+}
+
+// Whether the profile goes up at least as far as the samples do, whichever way it's driven.
+pub spec fn keeps_the_climbing(profile: Profile, samples: [Point]) -> Bool {
+  total_climb(profile.points) + profile.hidden.sum() >= total_climb(samples)
+    and total_descent(profile.points) + profile.hidden.sum() >= total_descent(samples)
 }
 
 // Whether the line through the points is within tolerance of every sample but the two at the
@@ -83,6 +89,7 @@ pub fn compress(samples: [Point], ends: Ends, precision: Precision, truck: Truck
     == Point { distance: samples[samples.size - 1].distance, height: ends.finish }
 
   claim hides_just_enough(result, samples, precision.step, truck)
+  claim keeps_the_climbing(result, samples)
   claim stays_near(result.points, samples, precision.tolerance)
   claim records_hills_in_place(result, samples, precision.step)
   claim result.hidden.sum() <= max_hidden
@@ -91,7 +98,9 @@ pub fn compress(samples: [Point], ends: Ends, precision: Precision, truck: Truck
   chosen = breakpoints.choose(samples, ends, precision)
   points = chosen.map(at => precision.bend_at(samples, at, ends))
   proof fitting_spans_stay_near(samples, chosen, points, ends, precision)
-  steps = truck.hidden_steps_needed(Terrain.along(points), Terrain.along(samples), precision.step)
+  (coded, surveyed) = (Terrain.along(points), Terrain.along(samples))
+  steps = truck.hidden_steps_needed(coded, surveyed, precision.step)
+  proof covering_keeps_the_climbing(truck, coded, steps * precision.step, surveyed)
   hidden = share_out(steps * precision.step, samples, chosen, precision.step)
   proof spans_hold_the_chosen_samples(samples, chosen, points)
   Profile { points, hidden }
