@@ -65,4 +65,7 @@ test "a number that doesn't fit in 63 bits is refused" {
   expect unpacked(from_bits("111111 1  1 {ones}"), 1) == [Int.max_value()]
   expect unpacked(from_bits("111111 1  01 {ones}"), 1) fails :too_large
   expect unpacked(from_bits("111111 01  1 {ones}"), 1) fails :too_large
+
+  // The unit is one more than the largest number.
+  expect unpacked(from_bits("000000 {"0".repeat(63)}1 {ones[1..]}  1"), 1) fails :too_large
 }

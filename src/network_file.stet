@@ -148,9 +148,16 @@ fn seal(stored: Columns) -> List<u8> {
   file
 }
 
+// Whether the file has the signature, and ends with the checksum of all the rest.
+spec fn is_sealed(file: [u8]) -> Bool {
+  end = file.size - 4
+  file.starts_with(signature) and end >= 4 and file.le32(end) == crc.crc32(0, file[..end])
+}
+
 pub fn decode(file: [u8]) -> Network fails Damaged {
   claim never panics
   claim terminates
+  claim if succeeds { is_sealed(file) }
   claim if succeeds {
     every road in result.roads { is_joined(road, result.junctions) }
   }

@@ -58,6 +58,11 @@ test "a file with any bit flipped, or cut short anywhere, is refused" {
   }
 }
 
+test "a file with anything added to it is refused" {
+  file = encode(example())
+  expect refusal(concat([file, each([u8(0)][..], "\n".bytes, file[..])])) is not none
+}
+
 fn refusal(file: [u8]) -> Damaged? {
   _ = decode(file) catch e { return e }
   none

@@ -23,3 +23,22 @@ awk 'BEGIN {
 }' | pack - -o long > report
 grep -qx '2,2000000.000,2000001,2,100000.000,7000000.000,0.000,7000000.000,0.000' report
 grep -q '^3,7.000,' report
+
+# A mistake that comes several batches in is reported at its own line.
+awk 'BEGIN {
+  for (i = 1; i <= 600000; i++) printf "%d 1 2 0:0 5:0\r\n", i
+  print "0 1 2 0:0 5:high"
+}' > late
+code=0
+pack late -o never 2> errors || code=$?
+[ "$code" = 1 ]
+[ ! -e never ]
+grep -q '^roadclimb: line 600001, column 11: ' errors
+
+# Output that can't be written is an error, for both commands.
+code=0
+pack roads -o net > /dev/full 2> errors || code=$?
+[ "$code" = 3 ]
+code=0
+"$PROGRAM" unpack net > /dev/full 2> errors || code=$?
+[ "$code" = 3 ]
