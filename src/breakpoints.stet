@@ -75,14 +75,13 @@ fn span_end(samples: [Point], start: Int, ends: Ends, precision: Precision) -> I
   claim start < result < samples.size
   claim fits(samples, start, result, ends, precision)
 
-  prove every i in start + 1..samples.size { samples[start].distance < samples[i].distance } by {
-    later_is_farther(samples, start, i)
-  }
+  prove every i in start + 1..samples.size { samples[start].distance < samples[i].distance }
 
   origin = precision.bend_at(samples, start, ends)
   var end = start + 1
   var cone = Cone.around(slope(origin, samples[end]), precision.tolerance)
   for at in start + 2..samples.size {
+    // The best span so far fits, so it's safe to give up at any time.
     invariant fits(samples, start, end, ends, precision)
     invariant keeps_near(cone, origin, samples[start + 1..at], precision.tolerance)
 

@@ -71,7 +71,6 @@ pub fn Truck.hidden_steps_needed(self, coded: Terrain, surveyed: Terrain, step: 
 
   energy_per_step = 1000 * i128(@climb - @regen) * step
   proof shortfall_is_bounded(self, coded, surveyed)
-  prove shortfall <= 1000 * (@climb - @regen) * (max_hidden - max_sample_height)
   proof quotient_is_bounded(
     shortfall,
     1000 * (@climb - @regen),

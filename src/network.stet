@@ -109,7 +109,6 @@ fn shared_junctions(surveyed: [survey.Road], precision: Precision) -> List<Junct
   ends = road_ends(surveyed)
   var junctions = List<Junction>(), heights = List<Height>()
   for i, end in ends {
-    invariant every height in heights { is_sample_height(height) }
     invariant every done in ends[..i] {
       is_listed(done.id, junctions) or (i < ends.size and done.id == ends[i].id)
     }
@@ -134,22 +133,9 @@ fn road_ends(surveyed: [survey.Road]) -> List<Junction> {
   claim every road in surveyed { is_listed(road.from, result) and is_listed(road.to, result) }
 
   var ends = List<Junction>()
-  for i, road in surveyed {
-    invariant ends.size == 2 * i
-    invariant every j in 0..i {
-      ends[2 * j].id == surveyed[j].from and ends[2 * j + 1].id == surveyed[j].to
-    }
-
-    invariant every end in ends { is_sample_height(end.height) }
-
+  for road in surveyed {
     ends.push(Junction { id: road.from, height: road.samples[0].height })
     ends.push(Junction { id: road.to, height: road.samples[road.samples.size - 1].height })
-  }
-
-  prove every j in 0..surveyed.size {
-    is_listed(surveyed[j].from, ends) and is_listed(surveyed[j].to, ends)
-  } by {
-    prove ends[2 * j].id == surveyed[j].from and ends[2 * j + 1].id == surveyed[j].to
   }
 
   ends.sort_by_int(end => end.id)

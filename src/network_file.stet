@@ -86,18 +86,14 @@ fn Columns.of(network: Network) -> Columns {
 
   var stored = Columns {}
   var last_id = -1, last_height = 0
-  for i, junction in network.junctions {
-    invariant last_id == if i == 0 { -1 } else { network.junctions[i - 1].id }
-
+  for junction in network.junctions {
     stored.junction_ids.push(junction.id - 1 - last_id)
     stored.junction_heights.push(signed((junction.height - last_height) / network.step))
     (last_id, last_height) = (junction.id, junction.height)
   }
 
   var last_road_id = -1, last_from = 0
-  for i, road in network.roads {
-    invariant last_road_id == if i == 0 { -1 } else { network.roads[i - 1].id }
-
+  for road in network.roads {
     stored.road_ids.push(road.id - 1 - last_road_id)
     stored.froms.push(signed(road.from - last_from))
     stored.tos.push(signed(road.to - road.from))

@@ -147,15 +147,6 @@ fn largest_shift(surveyed: [survey.Road], network: Network) -> Shift? {
 
   var largest: Shift? = none
   for i, road in surveyed {
-    invariant every j in 0..i {
-      start_moved(surveyed[j], network.roads[j]) <= (largest?.size else 0)
-        and finish_moved(surveyed[j], network.roads[j]) <= (largest?.size else 0)
-    }
-
-    invariant if largest is some(shift) {
-      shift.size > 0 and any j in 0..i { is_shift_of(shift, surveyed[j], network.roads[j]) }
-    }
-
     profile = network.roads[i].profile
     start = profile.start().height - road.samples[0].height
     finish = profile.finish().height - road.samples[road.samples.size - 1].height

@@ -48,6 +48,7 @@ pub proof fn a_survey_is_bounded(samples: [Point]) {
   claim samples.size <= max_distance + 1
   claim total_climb(samples) <= max_surveyed_climb and total_descent(samples) <= max_surveyed_climb
 
+  // Each sample is at least a millimetre past the one before.
   later_is_farther(samples, 0, samples.size - 1)
   each_rise_is_bounded(samples)
 }

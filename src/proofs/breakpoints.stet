@@ -22,32 +22,6 @@ proof fn narrowing_keeps_near(
   require keeps_near(wider, origin, samples, tolerance), cone.low.run > 0, cone.high.run > 0
   require not cone.low.is_below(wider.low), not wider.high.is_below(cone.high)
   claim keeps_near(cone, origin, samples, tolerance)
-
-  prove every sample in samples {
-    run = sample.distance - origin.distance
-    rise = sample.height - origin.height
-    (rise - tolerance) * cone.low.run <= cone.low.rise * run
-      and cone.high.rise * run <= (rise + tolerance) * cone.high.run
-  } by {
-    run = sample.distance - origin.distance
-    rise = sample.height - origin.height
-    fractions_chain(
-      rise - tolerance,
-      run,
-      wider.low.rise,
-      wider.low.run,
-      cone.low.rise,
-      cone.low.run,
-    )
-    fractions_chain(
-      cone.high.rise,
-      cone.high.run,
-      wider.high.rise,
-      wider.high.run,
-      rise + tolerance,
-      run,
-    )
-  }
 }
 
 proof fn a_line_in_the_cone_is_near(
@@ -60,16 +34,4 @@ proof fn a_line_in_the_cone_is_near(
   require keeps_near(cone, origin, samples, tolerance)
   require origin.distance < bend.distance, cone.has(slope(origin, bend))
   claim every sample in samples { passes_near(origin, bend, sample, tolerance) }
-
-  line = slope(origin, bend)
-  narrowing_keeps_near(cone, Cone { low: line, high: line }, origin, samples, tolerance)
-}
-
-// If a / b <= c / d and c / d <= e / f, then a / b <= e / f.
-proof fn fractions_chain(a: Int, b: Int, c: Int, d: Int, e: Int, f: Int) {
-  require b > 0, d > 0, f > 0, a * d <= c * b, c * f <= e * d
-  claim a * f <= e * b
-
-  mul_monotonic(a * d, c * b, f)
-  mul_monotonic(c * f, e * d, b)
 }

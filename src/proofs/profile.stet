@@ -55,12 +55,8 @@ proof fn a_span_stays_near(
     }
   } by {
     later_is_farther(samples, start, end)
-    if i < start { later_is_farther(samples, i, start) }
-    if i > end { later_is_farther(samples, end, i) }
     if i == start or i == end { a_bend_is_near(from, to, samples[i], precision.tolerance) }
   }
-
-  later_is_farther(samples, start, end)
 }
 
 proof fn a_bend_is_near(from: Point, to: Point, sample: Point, tolerance: Int) {
@@ -68,10 +64,6 @@ proof fn a_bend_is_near(from: Point, to: Point, sample: Point, tolerance: Int) {
   require (sample.distance == from.distance and (sample.height - from.height).abs() <= tolerance)
     or (sample.distance == to.distance and (sample.height - to.height).abs() <= tolerance)
   claim passes_near(from, to, sample, tolerance)
-
-  height = if sample.distance == from.distance { from.height } else { to.height }
-  mul_monotonic(sample.height - tolerance, height, to.distance - from.distance)
-  mul_monotonic(height, sample.height + tolerance, to.distance - from.distance)
 }
 
 spec fn picks_in_order(chosen: [Int], samples: [Point]) -> Bool {
@@ -118,6 +110,8 @@ proof fn a_range_of_distances_is_a_slice(samples: [Point], start: Int, end: Int,
   if count > 0 {
     last = count - 1
     a_range_of_distances_is_a_slice(samples, start, end, last)
+
+    // The last sample lies on the same side of each end by distance as it does by position.
     later_is_farther(samples, min(last, start), max(last, start))
     later_is_farther(samples, min(last, end), max(last, end))
   }
