@@ -67,30 +67,39 @@ On four cores, a made-up grid of a million roads with 57 million samples (636 MB
 about 2 seconds and 870 MB of memory. With the truck above, its total estimate rises by 0.8%.
 
 ## How sure it is
-**Proved,** for any samples within the limits and any truck:
+**Proved of the compressed network,** for any samples within the limits and any truck:
 - Compression finishes, with no crash or overflow, short of running out of memory.
 - No road costs less than its samples do, in either direction, and none has less climbing.
 - With one step less of hidden climbing, a road that has any would cost too little in some direction.
 - Between its junctions, a road is within the tolerance of every sample.
 - Each span records its own hills to within a step, until the road's hidden climbing runs out. Only
-  the last span may have more.
+  the last span may have more than that.
 - Every road keeps its ids and its exact length.
 - Each junction has one height, and every road there ends at it. So every closed loop descends exactly
   as much as it climbs.
 
-The report's figures are proved as far as the numbers that get printed. A row's energies are the
-model's, a total is the sum over all roads, and the road end that the summary names moved the farthest.
-
-`pack` is proved to compress the roads that it read with the options that it was given, and to report
-on that same network only after it has saved it. It changes no file but `--out`.
-
-It's also proved that no file can crash the decoder, short of running out of memory, or give a network
-with an uneven junction.
+**Proved of the rest:**
+- No line of input can crash the parser, and every road that it accepts is within the limits. That it
+  accepts good lines, and reads the right numbers from them, is only tested.
+- `pack` compresses the roads that it read, with the options that it was given. It saves that network,
+  and only then reports on it. No file but `--out` is changed.
+- The energies that are worked out for a road are the model's, the totals are their sums over all
+  roads, and the road end that's found for the summary moved the farthest. Subtracting, rounding and
+  printing those numbers is only tested, and so is the absence of a crash while reporting.
+- No file can crash or hang the decoder, short of running out of memory, or give a network with an
+  uneven junction. A file with the wrong checksum is refused. That damage changes the checksum is only
+  tested, for each single bit, each cut and some added bytes.
 
 **Checked on every run:** before it saves, `pack` decodes the new file and stops unless that gives
-the same network. That's what carries the proofs over to the file.
+the same network. That's what carries the proofs over to the file. It's proved that the encoder has no
+other way to crash. That this check passes is only tested, on surveys up to the limits of every number.
 
-**Only tested:** which height a
-junction gets, that a damaged file is refused, that a save is all or
-nothing, reading the samples and options, and printing the report and the listing. test/model.py checks
-the printed results with exact fractions, and test/large.py runs a million roads.
+**Only tested,** besides those:
+- Which height a junction gets, and which samples become breakpoints, including where the search for a
+  longer span gives up. No proof says that the file is small, or that packing is quick.
+- That a save is all or nothing, and that `pack` won't write over its input.
+- Splitting the input into lines, reading the options, the exit codes, the summary's counts, and what
+  `unpack` prints.
+
+test/model.py checks the rows, the summary and the listing against its own exact fractions, and
+test/large.py runs a million roads.
