@@ -171,3 +171,11 @@ test "a network with no roads is packed and unpacked" with scenarios {
       == CommandResult { stdout: "truck flat 1000.000 climb 125.000 regen 75.000\nstep 0.100\n" }
   })
 }
+
+test "samples that come through a pipe aren't written over" with scenarios {
+  with_tool(() => {
+    result = run_command("pack - -o roads {lorry}", input: triangle)
+    expect read_file_bytes("roads") == copy triangle.bytes
+    expect result.exit_code == 2
+  })
+}

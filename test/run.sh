@@ -10,10 +10,20 @@ grep -qx '1,200.000,3,2,0.500,225.000,0.000,225.000,0.000' report
 pack - -o redirected < roads > report
 cmp net redirected
 
-code=0
-pack - -o roads < roads 2> errors || code=$?
-[ "$code" = 2 ]
-grep -q 'would overwrite the samples' errors
+# However the samples arrive, they aren't written over.
+cp roads original
+keeps_the_samples() {
+  code=0
+  pack "$1" -o roads 2> errors || code=$?
+  [ "$code" = 2 ]
+  grep -q 'would overwrite' errors
+  cmp roads original
+}
+
+keeps_the_samples - < roads
+keeps_the_samples - <> roads
+cat roads | keeps_the_samples -
+{ read -r _ && keeps_the_samples -; } < roads
 
 # One line that's several times the size of a batch, with no newline after the last.
 awk 'BEGIN {
