@@ -179,3 +179,38 @@ test "samples that come through a pipe aren't written over" with scenarios {
     expect result.exit_code == 2
   })
 }
+
+type Preamble = nothing | comment | blank_line | byte_order_mark | column_names
+type Delivery = by_name | by_another_name | from_a_copy | through_a_pipe | last_line_through_a_pipe
+
+test "no file of samples is written over, however pack is given them" (
+  preamble: Preamble,
+  heights: List<i16>,
+  delivery: Delivery,
+) with scenarios {
+  lines = List.filled_by(heights.size, i => "{i} {i} {i + 1} 0:0 50:{heights[i]}\n")
+  last_line = "{heights.size} 0 1 0:0 50:0\n"
+  start = match preamble {
+    :nothing => ""
+    :comment => "# RCP1\n"
+    :blank_line => "\r\n"
+    :byte_order_mark => "\u{feff}"
+    :column_names => "road from to samples\n"
+  }
+
+  samples = "{start}{lines.join("")}{last_line}"
+  with_tool(() => {
+    write_file("only", samples)
+    write_file("copy", samples)
+    result = match delivery {
+      :by_name => run_command("pack only -o only {lorry}")
+      :by_another_name => run_command("pack only -o ./only {lorry}")
+      :from_a_copy => run_command("pack copy -o only {lorry}")
+      :through_a_pipe => run_command("pack - -o only {lorry}", input: samples)
+      :last_line_through_a_pipe => run_command("pack - -o only {lorry}", input: last_line)
+    }
+
+    expect read_file("only") == samples
+    expect result.exit_code != 0 and result.stdout == ""
+  })
+}
