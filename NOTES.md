@@ -17,6 +17,7 @@
 4. No road is padded with more hidden climbing than rule 2 needs.
 5. Between its junctions, a road stays within the tolerance of every sample.
 6. The file holds the network that the report describes, and a damaged file is refused.
+7. `pack` never writes over a file of samples, however they reach it.
 
 ## Other rules that a user would notice
 - A number that's finer than a millimetre is refused and not rounded, since lengths have to stay exact.
@@ -33,4 +34,5 @@
   rule 4 may leave less than the hills, and then it's the later spans that go short.
 - The summary names the road end that moved farthest to meet its junction, which may be beyond the
   tolerance. Of a tie it names the first, and it has no such line if no end moved.
-- `pack` replaces its output file all at once, before it reports, and won't write over its own input.
+- `pack` replaces its output file all at once, before it reports. It only replaces a file that's empty
+  or begins as a network does, and otherwise exits with 2.

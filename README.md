@@ -97,7 +97,8 @@ other way to crash. That this check passes is only tested, on surveys up to the 
 **Only tested,** besides those:
 - Which height a junction gets, and which samples become breakpoints, including where the search for a
   longer span gives up. No proof says that the file is small, or that packing is quick.
-- That a save is all or nothing, and that `pack` won't write over its input.
+- That a save is all or nothing, and that `pack` won't write over a file of samples. It's proved that
+  `--out` is checked before it's saved, and what that check refuses is only tested.
 - Splitting the input into lines, reading the options, the exit codes, the summary's counts, and what
   `unpack` prints.
 

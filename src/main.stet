@@ -5,7 +5,7 @@ import system
 import ./breakpoints { Precision }
 import ./energy { Truck, max_rate }
 import ./network
-import ./network_file
+import ./network_file { signature }
 import ./report
 import ./survey
 import ./terrain { max_sample_height }
@@ -70,6 +70,9 @@ fn pack(input: cli.FileOrDash, options: Pack) fails Failure {
       and network_file.decode(bytes) == made
   }
 
+  // No file is written until it has passed the check.
+  claim before io.save(path, _, _) { check_replaceable(path) returned _ }
+
   // The report is about the same roads and the same network, and comes after the save.
   claim network.compress.calls.size <= 1
   claim before report.write_rows(roads, reported, _) {
@@ -83,9 +86,8 @@ fn pack(input: cli.FileOrDash, options: Pack) fails Failure {
 
   claim if succeeds { report.write_rows returned _ and report.summary called }
 
-  surveyed = read_survey(open_samples(input, options.out.path())) catch e {
+  surveyed = read_survey(io.reader_or_stdin(input.path())) catch e {
     fail match e {
-      Failure(failure) => failure
       io.Error(reason) => Failure { exit: :cannot_start, message: "{reason}" }
       survey.BadLine(line) => Failure { exit: :bad_input, message: "{line}" }
       survey.RepeatedRoad(road) => Failure { exit: :bad_input, message: "{road}" }
@@ -98,26 +100,29 @@ fn pack(input: cli.FileOrDash, options: Pack) fails Failure {
   file = network_file.encode(compressed)
 
   {
+    check_replaceable(options.out.path())
     io.save(options.out.path(), file)
     io.with_stdout(print => report.write_rows(surveyed, compressed, print))
-  } catch e {
+  } catch io.Error(e) {
     fail Failure { exit: :output_lost, message: "{e}" }
   }
 
   io.print_error(report.summary(surveyed, compressed, file.size))
 }
 
-// Compression can't be undone, so this refuses samples that are in the file that's to be written.
-fn open_samples(input: cli.FileOrDash, out: Path) -> io.Reader {
-  overwrite = Failure { exit: :cannot_start, message: "--out would overwrite the samples" }
-  if input.path() is some(path) {
-    if io.is_same_file(path, out) { fail overwrite }
-    return io.reader(path)
+// Compression can't be undone, and nothing shows which file piped samples came from. So this
+// refuses any file that has something in it other than a network.
+fn check_replaceable(out: Path) fails Failure | io.Error {
+  existing = io.stat(out) else return
+  if existing.kind is not :file or existing.size == 0 { return }
+  if io.open(out).read_exact(0, signature.size) is some(start) and start == signature.bytes {
+    return
   }
 
-  redirected = io.open_stdin() else return io.stdin()
-  if io.stat(out) is some(existing) and existing.is_same_file(redirected.stat()) { fail overwrite }
-  redirected.into_reader()
+  fail Failure {
+    exit: :cannot_start,
+    message: "--out would overwrite a file that isn't a compressed road network",
+  }
 }
 
 // Enough lines to keep every core busy.

@@ -25,6 +25,8 @@ fn refused(exit_code: Int, message: Str) -> CommandResult {
   CommandResult { exit_code, stderr: "roadclimb: {message}\n" }
 }
 
+const not_a_network = "--out would overwrite a file that isn't a compressed road network"
+
 // By hand, road 1's samples climb 1.61 m and descend 1.1 m, for 619 Wh forward and 517 Wh back.
 // It's stored as a rise of 0.5 m with 1.2 m of hills.
 const rows = """
@@ -98,21 +100,21 @@ test "the most extreme road and truck" with scenarios {
 
 test "a mistake is explained, and the old network is kept" with scenarios {
   with_tool(() => {
-    write_file("net", "old")
+    expect run_command("pack roads -o net {lorry} --step 1").exit_code == 0
+    old_network = read_file_bytes("net")
     expect run_command("pack - -o net {lorry}", input: "\n1 2 3 0:5 9:high")
       == refused(1, "line 2, column 11: expected DISTANCE:HEIGHT, as in 25:103.4")
     expect run_command("pack - -o net {lorry}", input: triangle + triangle)
       == refused(1, "road 1 is given more than once")
     expect run_command("pack gone -o net {lorry}") == refused(2, `"gone": no such file or folder`)
-    expect run_command("pack net -o ./net {lorry}")
-      == refused(2, "--out would overwrite the samples")
+    expect run_command("pack roads -o ./roads {lorry}") == refused(2, not_a_network)
     expect run_command("pack roads -o net --flat 1 --climb 5 --regen 5")
       == refused(2, "--regen has to be less than --climb (see --help)")
     expect run_command("pack roads -o net {lorry} --step 2.001")
       == refused(2, "--step can't be more than twice --tolerance (see --help)")
     expect run_command("pack roads -o net {lorry} --step 0")
       == refused(2, "--step: has to be from 0.001 to 100000 (see --help)")
-    expect read_file("net") == "old"
+    expect read_file_bytes("net") == old_network
   })
 }
 
@@ -172,11 +174,26 @@ test "a network with no roads is packed and unpacked" with scenarios {
   })
 }
 
+test "an empty file or a network is replaced, even a damaged one, and no other file is"
+    with scenarios {
+  with_tool(() => {
+    before = each("", "RCP1", "RCP1 and damage")
+    write_file("net", before)
+    expect run_command("pack roads -o net {lorry}").exit_code == 0
+    expect run_command("unpack net") == CommandResult { stdout: listing }
+
+    other = each("\n", "RCP", "RCP2 is a later format", heading)
+    write_file("other", other)
+    expect run_command("pack roads -o other {lorry}") == refused(2, not_a_network)
+    expect read_file("other") == other
+  })
+}
+
 test "samples that come through a pipe aren't written over" with scenarios {
   with_tool(() => {
     result = run_command("pack - -o roads {lorry}", input: triangle)
     expect read_file_bytes("roads") == copy triangle.bytes
-    expect result.exit_code == 2
+    expect result == refused(2, not_a_network)
   })
 }
 

@@ -28,7 +28,7 @@ import ./profile { Climb, Profile }
 import ./survey { Id }
 import ./terrain { Distance, Height, Point, goes_forward }
 
-const signature = "RCP1"
+pub const signature = "RCP1"
 const checksum_size = 4
 
 pub type Damaged = wrong_signature | wrong_checksum | malformed

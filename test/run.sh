@@ -25,6 +25,10 @@ keeps_the_samples - <> roads
 cat roads | keeps_the_samples -
 { read -r _ && keeps_the_samples -; } < roads
 
+# The report can be had without the file.
+pack roads -o /dev/null > report
+grep -q '^1,200.000,' report
+
 # One line that's several times the size of a batch, with no newline after the last.
 awk 'BEGIN {
   printf "1 1 2 0:0 5:0\n2 2 3"
@@ -46,6 +50,10 @@ pack late -o never 2> errors || code=$?
 grep -q '^roadclimb: line 600001, column 11: ' errors
 
 # Output that can't be written is an error, for both commands.
+ln -s circular circular
+code=0
+pack roads -o circular 2> errors || code=$?
+[ "$code" = 3 ]
 code=0
 pack roads -o net > /dev/full 2> errors || code=$?
 [ "$code" = 3 ]
