@@ -25,6 +25,13 @@ keeps_the_samples - <> roads
 cat roads | keeps_the_samples -
 { read -r _ && keeps_the_samples -; } < roads
 
+# The network isn't mixed with the report.
+code=0
+pack roads -o /dev/stdout > mixed 2> errors || code=$?
+[ "$code" = 2 ]
+[ ! -s mixed ]
+grep -q 'is also where the report goes' errors
+
 # The report can be had without the file.
 pack roads -o /dev/null > report
 grep -q '^1,200.000,' report
