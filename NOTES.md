@@ -35,4 +35,5 @@
 - The summary names the road end that moved farthest to meet its junction, which may be beyond the
   tolerance. Of a tie it names the first, and it has no such line if no end moved.
 - `pack` replaces its output file all at once, before it reports. It only replaces a file that's empty
-  or begins as a network does, and otherwise exits with 2.
+  or begins as a network does, and otherwise exits with 2. It does the same if `--out` is the file or
+  pipe that the report or the summary goes to.

@@ -103,4 +103,4 @@ other way to crash. That this check passes is only tested, on surveys up to the 
   `unpack` prints.
 
 test/model.py checks the rows, the summary and the listing against its own exact fractions, and
-test/large.py runs a million roads.
+test/large.py runs a million roads. test/outputs.py checks that the file and the report never mix.

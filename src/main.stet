@@ -110,19 +110,26 @@ fn pack(input: cli.FileOrDash, options: Pack) fails Failure {
   io.print_error(report.summary(surveyed, compressed, file.size))
 }
 
-// Compression can't be undone, and nothing shows which file piped samples came from. So this
-// refuses any file that has something in it other than a network.
+// Refuses a place where saving the network would destroy something, or the report would spoil it.
 fn check_replaceable(out: Path) fails Failure | io.Error {
   existing = io.stat(out) else return
-  if existing.kind is not :file or existing.size == 0 { return }
-  if io.open(out).read_exact(0, signature.size) is some(start) and start == signature.bytes {
-    return
+  if existing.kind is :char_device { return }  // A terminal or /dev/null keeps nothing.
+
+  if io.is_same_file(out, "/dev/stdout") or io.is_same_file(out, "/dev/stderr") {
+    fail Failure { exit: :cannot_start, message: "--out is also where the report goes" }
   }
 
-  fail Failure {
-    exit: :cannot_start,
-    message: "--out would overwrite a file that isn't a compressed road network",
+  // Compression can't be undone, and nothing shows which file piped samples came from.
+  if existing.kind is :file and existing.size > 0 and not begins_as_a_network(out) {
+    fail Failure {
+      exit: :cannot_start,
+      message: "--out would overwrite a file that isn't a compressed road network",
+    }
   }
+}
+
+fn begins_as_a_network(path: Path) -> Bool fails io.Error {
+  io.open(path).read_exact(0, signature.size) is some(start) and start == signature.bytes
 }
 
 // Enough lines to keep every core busy.
