@@ -231,3 +231,12 @@ test "no file of samples is written over, however pack is given them" (
     expect result.exit_code != 0 and result.stdout == ""
   })
 }
+
+test "roads aren't lost in a comment that ends with a lone CR" with scenarios {
+  with_tool(() => {
+    result = run_command("pack - -o net {lorry}", input: "# roads\r1 10 11 0:5 100:9\r")
+    expect result
+      == refused(1, "line 1, column 8: a line has to end with LF or CR LF, not a lone CR")
+    expect read_file_bytes("net") is none
+  })
+}
