@@ -71,3 +71,33 @@ test "any sample is read back to the millimetre" (distance: AnyDistance, height:
   short = long.split(':').map(number => number.without_trailing_zeros()).join(":")
   expect parse("1 2 3 0:0 {each(long, short)}")[0].samples[1] == point(u32(distance), i32(height))
 }
+
+table Ending | text: Str {
+  lf         | "\n"
+  cr_lf      | "\r\n"
+  cr         | "\r"
+}
+
+data DrawnLine { has_road: Bool, comment: Text?, ending: Ending }
+
+test "every road that an editor would show is read, or the input is refused" (
+  lines: List<DrawnLine>,
+) {
+  var text = "", ids = List<Int>()
+  for id, line in lines {
+    if line.has_road {
+      text.add("{id} 1 2 0:0 1:0")
+      ids.push(id)
+    }
+
+    if line.comment is some(words) { text.add("#{words.replace("\r", "").replace("\n", "")}") }
+    text.add(line.ending.text)
+  }
+
+  roads = parse(text) catch _ {
+    expect lines.any(line => line.ending is :cr)
+    return
+  }
+
+  expect roads.map(road => Int(road.id)) == ids
+}
