@@ -48,7 +48,8 @@ file that can't be read, and 3 if the output can't be written.
 ## Input
 Each line is a road: its id, the ids of the junctions at its two ends, and its samples. Ids are whole
 numbers, and `#` starts a comment. Distances and heights are in metres, with up to three decimals.
-Distances start at 0 and rise, and the last is the road's length.
+Distances start at 0 and rise, and the last is the road's length. Lines end with LF or CR LF, and a
+lone CR is refused.
 
     energy = flat × kilometres + climb × metres climbed − regen × metres descended
 

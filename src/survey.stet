@@ -27,6 +27,7 @@ pub spec fn roads_in_order(roads: [Road]) -> Bool {
 }
 
 pub table Problem | message: Str {
+  lone_cr         | "a line has to end with LF or CR LF, not a lone CR"
   bad_id          | "expected the ids of a road and its two junctions, each from 0 to 2^63 - 1"
   bad_sample      | "expected DISTANCE:HEIGHT, as in 25:103.4"
   too_precise     | "a number can't be finer than a millimetre"
@@ -88,6 +89,11 @@ const byte_order_mark: [u8] = [0xef, 0xbb, 0xbf]
 fn parse_line(line: [u8], number: Int) -> Road? fails BadLine {
   claim never panics
   claim terminates
+
+  // An editor would start a new line here, so a comment mustn't run on over the roads after it.
+  if line.find('\r') is some(at) {
+    fail BadLine { line: number, column: at + 1, problem: :lone_cr }
+  }
 
   var scanner = Scanner { text: line[..line.find_or_end('#')] }
   if not scanner.start_word() { return none }
