@@ -158,6 +158,9 @@ pub fn decode(file: [u8]) -> Network fails Damaged {
     every road in result.roads { is_joined(road, result.junctions) }
   }
 
+  // No junction is listed twice, so none has two heights. Nor is a road, and none doubles back.
+  claim if succeeds { is_storable(result) }
+
   unseal(file).network() else fail :malformed
 }
 
@@ -206,7 +209,7 @@ spec fn Columns.line_up(self) -> Bool {
 fn Columns.network(self) -> Network? {
   proved require @line_up()
   claim if result is some(network) {
-    every road in network.roads { is_joined(road, network.junctions) }
+    is_storable(network) and every road in network.roads { is_joined(road, network.junctions) }
   }
 
   (flat, climb, regen) =
@@ -220,6 +223,7 @@ fn Columns.network(self) -> Network? {
 
 fn Columns.junctions(self, step: Margin) -> List<Junction>? {
   proved require @line_up()
+  claim if result is some(junctions) { ids_rise(junctions) }
 
   var junctions = List<Junction>(), id = -1, height: Height = 0
   for i, skipped in @junction_ids {
@@ -234,11 +238,19 @@ fn Columns.junctions(self, step: Margin) -> List<Junction>? {
 fn Columns.roads(self, junctions: [Junction], step: Margin) -> List<Road>? {
   proved require @line_up()
   claim if result is some(roads) {
-    every road in roads { is_joined(road, junctions) }
+    (every i in 1..roads.size { roads[i - 1].id < roads[i].id }) and every road in roads {
+      is_joined(road, junctions) and goes_forward(road.profile.points)
+    }
   }
 
   var roads = List<Road>(), id = -1, from: Size = 0, first_bend: Size = 0
   for i, skipped in @road_ids {
+    invariant every road in roads {
+      road.id <= id and is_joined(road, junctions) and goes_forward(road.profile.points)
+    }
+
+    invariant every j in 1..roads.size { roads[j - 1].id < roads[j].id }
+
     id = try next_id(id, skipped)
     from = try next_position(from, @froms[i], junctions.size)
     to = try next_position(from, @tos[i], junctions.size)
@@ -268,6 +280,8 @@ fn line(
   claim if result is some(points) {
     points.size == runs.size + 2 and points[0] == start and points[runs.size + 1] == finish
   }
+
+  claim if result is some(points) { goes_forward(points) }
 
   if finish.distance <= start.distance { return none }
   var points = List.filled(runs.size + 2, start)
