@@ -78,6 +78,7 @@ about 2 seconds and 870 MB of memory. With the truck above, its total estimate r
 - Every road keeps its ids and its exact length.
 - Each junction has one height, and every road there ends at it. So every closed loop descends exactly
   as much as it climbs.
+- A junction is between the lowest and the highest of its roads' end samples, to within half a step.
 
 **Proved of the rest:**
 - No line of input can crash the parser, and every road that it accepts is within the limits. That it
@@ -96,8 +97,8 @@ the same network. That's what carries the proofs over to the file. It's proved t
 other way to crash. That this check passes is only tested, on surveys up to the limits of every number.
 
 **Only tested,** besides those:
-- Which height a junction gets, and which samples become breakpoints, including where the search for a
-  longer span gives up. No proof says that the file is small, or that packing is quick.
+- That a junction gets the median, and which samples become breakpoints, including where the search for
+  a longer span gives up. No proof says that the file is small, or that packing is quick.
 - That a save is all or nothing, and that `pack` won't write over a file of samples. It's proved that
   `--out` is checked before it's saved, and what that check refuses is only tested.
 - Splitting the input into lines, reading the options, the exit codes, the summary's counts, and what

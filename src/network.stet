@@ -6,7 +6,7 @@ import ./profile {
   Profile, hides_just_enough, keeps_the_climbing, records_hills_in_place, stays_near,
 }
 import ./survey { Id }
-import ./terrain { Height, is_sample_height }
+import ./terrain { Height, is_sample_height, max_sample_height }
 
 pub data Junction { id: Id, height: Height }
 
@@ -47,6 +47,21 @@ spec fn stands_for(
     and records_hills_in_place(profile, samples, precision.step)
 }
 
+// Whether the junction is between the lowest and the highest of the samples that its roads have
+// there, to within rounding.
+spec fn is_among_its_samples(junction: Junction, surveyed: [survey.Road], step: Int) -> Bool {
+  has_end_between(surveyed, junction.id, -max_sample_height, junction.height + step / 2)
+    and has_end_between(surveyed, junction.id, junction.height - step / 2, max_sample_height)
+}
+
+// Whether some road ends at the junction with a sample from `low` to `high`.
+spec fn has_end_between(surveyed: [survey.Road], junction: Id, low: Int, high: Int) -> Bool {
+  any road in surveyed {
+    (road.from == junction and low <= road.samples[0].height <= high)
+      or (road.to == junction and low <= road.samples[road.samples.size - 1].height <= high)
+  }
+}
+
 pub fn compress(surveyed: [survey.Road], precision: Precision, truck: Truck) -> Network {
   claim never panics
   claim terminates
@@ -60,6 +75,11 @@ pub fn compress(surveyed: [survey.Road], precision: Precision, truck: Truck) -> 
 
   // No junction is listed twice, so none has two heights.
   claim ids_rise(result.junctions)
+
+  // The tolerance doesn't cover a road's ends, so this is what keeps them near the ground.
+  claim every junction in result.junctions {
+    is_among_its_samples(junction, surveyed, precision.step)
+  }
 
   junctions = shared_junctions(surveyed, precision)
   roads = parallel.map(surveyed, road => compress_road(road, junctions, precision, truck))
@@ -104,6 +124,7 @@ spec fn is_listed(id: Id, junctions: [Junction]) -> Bool {
 fn shared_junctions(surveyed: [survey.Road], precision: Precision) -> List<Junction> {
   claim never panics
   claim ids_rise(result)
+  claim every junction in result { is_among_its_samples(junction, surveyed, precision.step) }
   claim every road in surveyed { is_listed(road.from, result) and is_listed(road.to, result) }
 
   ends = road_ends(surveyed)
@@ -111,6 +132,16 @@ fn shared_junctions(surveyed: [survey.Road], precision: Precision) -> List<Junct
   for i, end in ends {
     invariant every done in ends[..i] {
       is_listed(done.id, junctions) or (i < ends.size and done.id == ends[i].id)
+    }
+
+    invariant ids_rise(junctions)
+    invariant every junction in junctions { i == ends.size or junction.id < ends[i].id }
+    invariant every junction in junctions {
+      is_among_its_samples(junction, surveyed, precision.step)
+    }
+
+    invariant every height in heights {
+      i < ends.size and has_end_between(surveyed, ends[i].id, height, height)
     }
 
     heights.push(end.height)
@@ -130,6 +161,7 @@ fn road_ends(surveyed: [survey.Road]) -> List<Junction> {
   }
 
   claim every end in result { is_sample_height(end.height) }
+  claim every end in result { has_end_between(surveyed, end.id, end.height, end.height) }
   claim every road in surveyed { is_listed(road.from, result) and is_listed(road.to, result) }
 
   var ends = List<Junction>()
@@ -146,6 +178,8 @@ fn median(edit heights: [Height]) -> Height {
   require heights.size > 0
   proved require every height in heights { is_sample_height(height) }
   claim is_sample_height(result)
+  claim (any height in old heights { height <= result })
+    and any height in old heights { height >= result }
 
   heights.sort()
   (heights[(heights.size - 1) / 2] + heights[heights.size / 2]) >> 1
