@@ -1,6 +1,7 @@
 import codec
 import ./breakpoints { Precision }
 import ./made_up { Strides, samples_from }
+import ./report
 import ./terrain { max_distance, max_sample_height }
 
 const lorry = Truck { flat: 1_000_000, climb: 125_000, regen: 75_000 }
@@ -99,6 +100,64 @@ test "a forged file is refused, or gives a network that can be driven" (position
 
   forged = decode(file) catch _ { return }
   for road in forged.roads { expect road.profile.terrain().length > 0 }
+}
+
+fn listing(network: Network) -> List<u8> {
+  var text = List<u8>()
+  report.write_listing(network, piece => text.extend(piece))
+  text
+}
+
+type Column = Int where 0 <= it <= 10
+
+test "any forged numbers are refused, or can be listed" (forgeries: List<(Column, u8, Natural)>) {
+  stored = Columns.of(example())
+  var forged = [
+    stored.settings,
+    stored.junction_ids,
+    stored.junction_heights,
+    stored.road_ids,
+    stored.froms,
+    stored.tos,
+    stored.lengths,
+    stored.bend_counts,
+    stored.runs,
+    stored.rises,
+    stored.hidden,
+  ]
+
+  for (column, position, number) in forgeries.first_items(3) {
+    edit numbers = forged[column]
+    numbers[Int(position) % numbers.size] = number
+  }
+
+  var writer = Writer.append_to(copy signature.bytes)
+  for numbers in forged { columns.write(edit writer, numbers) }
+  var file = writer.finish()
+  file.put_le32(crc.crc32(0, file))
+
+  decoded = decode(file) catch e {
+    expect e == :malformed and not forgeries.is_empty()
+    return
+  }
+
+  expect listing(decoded).lines().size == 2 + decoded.junctions.size + decoded.roads.size
+}
+
+test "the most energy that a file can give a road is listed exactly" {
+  var stored = Columns.of(example())
+  stored.settings[..4].copy_from([energy.max_rate, energy.max_rate, 0, 1])
+  stored.hidden[3] = max_hidden
+
+  // Both ways take 8,000 Wh for the length, and 100 Wh for each of the 2^60 mm. Backward climbs 20
+  // mm.
+  expect listing(decode(seal(stored)))
+      .lines()
+      .last()
+      ?.starts_with(
+        "road 4 12 10 forward 115292150460684705600.000 backward 115292150460684707600.000 "
+      )
+    == true
 }
 
 // Any road that the parser would accept, with heights that often lie at the limits.
