@@ -43,7 +43,8 @@ lengths.
     road 3 12 10 forward 237.500 backward 2817.500 0.000:112.900 ~0.100 1200.000:100.000
 
 Both commands read standard input for `-`. They exit with 1 for bad input, 2 for a wrong option or a
-file that can't be read, and 3 if the output can't be written.
+file that can't be read, and 3 if the output can't be written. If the output's reader stops early, as
+`head` does, they end quietly with 141.
 
 ## Input
 Each line is a road: its id, the ids of the junctions at its two ends, and its samples. Ids are whole

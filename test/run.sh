@@ -67,3 +67,14 @@ pack roads -o net > /dev/full 2> errors || code=$?
 code=0
 "$PROGRAM" unpack net > /dev/full 2> errors || code=$?
 [ "$code" = 3 ]
+
+# A reader that stops early ends either command quietly, and the network has been saved by then.
+head -n 50000 late > many
+{ pack many -o early 2> errors || echo $? > code; } | head -n 1 > report
+[ "$(cat code)" = 141 ]
+[ ! -s errors ]
+rm code
+{ "$PROGRAM" unpack early 2> errors || echo $? > code; } | head -n 1 > listing
+[ "$(cat code)" = 141 ]
+[ ! -s errors ]
+grep -q '^truck ' listing
