@@ -134,8 +134,11 @@ fn shared_junctions(surveyed: [survey.Road], precision: Precision) -> List<Junct
       is_listed(done.id, junctions) or (i < ends.size and done.id == ends[i].id)
     }
 
+    // The ends are sorted, so each new junction comes after all those that are finished.
     invariant ids_rise(junctions)
     invariant every junction in junctions { i == ends.size or junction.id < ends[i].id }
+
+    // Only a junction's own samples go into its median.
     invariant every junction in junctions {
       is_among_its_samples(junction, surveyed, precision.step)
     }

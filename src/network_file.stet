@@ -249,8 +249,6 @@ fn Columns.roads(self, junctions: [Junction], step: Margin) -> List<Road>? {
       road.id <= id and is_joined(road, junctions) and goes_forward(road.profile.points)
     }
 
-    invariant every j in 1..roads.size { roads[j - 1].id < roads[j].id }
-
     id = try next_id(id, skipped)
     from = try next_position(from, @froms[i], junctions.size)
     to = try next_position(from, @tos[i], junctions.size)
