@@ -6,8 +6,19 @@
   it spends on a climb is refused, since no rounding of a junction is then safe in both directions.
 - **What if roads disagree about a junction's height?** They share the median of their end samples,
   rounded, however far apart those are. Each road's energy is still judged against its own samples.
+  So two level roads that disagree by 8 m each get a slope of 4 m, and 6 m of hills with README.md's
+  truck. The alternative is to refuse a survey whose ends move more than some limit.
 - **Does "never lowers" cover part of a road?** We take it to mean whole roads, and so any route from
-  junction to junction. An estimate for part of a road can be too low.
+  junction to junction. An estimate for part of a road can be too low. In `0:0 100:1 200:0 300:0`, the
+  first 100 m take 225 Wh with that truck, but the file only says that the hill is somewhere in the
+  300 m, and a third of the road's estimate is 117 Wh. Covering parts would take a larger file.
+- **Must every hidden hill be recorded, even if the road costs enough without it?** We keep rule 4. If
+  both ends of a valley road are raised by 0.5 m, a hill of 0.5 m on its floor isn't recorded. The
+  alternative is to record it anyway, which raises the estimate.
+- **Should input that may be cut short be refused?** It has no end mark, so if the program that feeds
+  `pack` dies, what has arrived replaces the network, even if that's nothing. A last sample that's cut
+  from `100:105.5` to `100:10` is believed. Requiring a last line ending would catch most cuts, but
+  refuse some hand-written files. An end mark would catch all, but change the input's format.
 
 ## Rules that must always hold
 1. Roads that meet at a junction have exactly one height there, so every closed loop returns to the

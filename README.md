@@ -19,7 +19,8 @@ lengths.
     tmp/roadclimb pack tmp/roads.txt -o tmp/roads.rcp --flat 1000 --climb 125 --regen 75
 
 `pack` saves the network and prints a row for each road, and then a summary on standard error. An
-`extra` column is how much higher the compressed road's estimate is than its samples'.
+`extra` column is how much higher the compressed road's estimate is than its samples'. It replaces an
+older network, but won't write over a file that holds anything else.
 
     road,length_m,samples,breakpoints,hidden_climb_m,forward_wh,forward_extra_wh,backward_wh,backward_extra_wh
     1,500.250,6,2,1.200,622.750,3.750,522.750,5.750
@@ -87,11 +88,12 @@ about 2 seconds and 870 MB of memory. With the truck above, its total estimate r
 - `pack` compresses the roads that it read, with the options that it was given. It saves that network,
   and only then reports on it. No file but `--out` is changed.
 - The energies that are worked out for a road are the model's, the totals are their sums over all
-  roads, and the road end that's found for the summary moved the farthest. Subtracting, rounding and
-  printing those numbers is only tested, and so is the absence of a crash while reporting.
+  roads, and the road end that's found for the summary moved the farthest. Putting those numbers in
+  the right rows, and subtracting, rounding and printing them, is only tested. So is the absence of a
+  crash while reporting or listing.
 - No file can crash or hang the decoder, short of running out of memory, or give a network with an
-  uneven junction. A file with the wrong checksum is refused. That damage changes the checksum is only
-  tested, for each single bit, each cut and some added bytes.
+  uneven junction, an id that's repeated or a road that doubles back. A file with the wrong checksum is
+  refused. That damage is noticed is only tested, for each single bit, each cut and some added bytes.
 
 **Checked on every run:** before it saves, `pack` decodes the new file and stops unless that gives
 the same network. That's what carries the proofs over to the file. It's proved that the encoder has no
