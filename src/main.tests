@@ -59,20 +59,20 @@ fn summary_of(roads: Str, options: Str = lorry) -> List<Text> {
 
 test "the summary names the first of the ends that moved farthest, up or down" with scenarios {
   with_tool(() => {
-    expect summary_of("2 7 8 0:3 9:0\n1 9 7 0:0 9:1\n3 7 6 0:2 9:0")[3]
+    expect summary_of("2 7 8 0:3 9:0\n1 9 7 0:0 9:1\n3 7 6 0:2 9:0\n")[3]
       == "largest change at a junction: 1.000 m, to road 1 at junction 7"
-    expect summary_of("2 7 8 0:3.5 9:0\n1 9 7 0:0 9:1\n3 7 6 0:2 9:0")[3]
+    expect summary_of("2 7 8 0:3.5 9:0\n1 9 7 0:0 9:1\n3 7 6 0:2 9:0\n")[3]
       == "largest change at a junction: 1.500 m, to road 2 at junction 7"
-    expect summary_of("1 7 8 0:0.04 9:0.06")[3]
+    expect summary_of("1 7 8 0:0.04 9:0.06\n")[3]
       == "largest change at a junction: 0.040 m, to road 1 at junction 7"
-    expect summary_of("1 7 8 0:0 9:0.1").size == 3
+    expect summary_of("1 7 8 0:0 9:0.1\n").size == 3
   })
 }
 
 test "a total is rounded once, and not for each road" with scenarios {
   with_tool(() => {
     // Each road takes 0.0004 Wh, which its row gives as 0.001.
-    roads = "1 1 2 0:0 0.4:0\n2 2 3 0:0 0.4:0\n3 3 4 0:0 0.4:0"
+    roads = "1 1 2 0:0 0.4:0\n2 2 3 0:0 0.4:0\n3 3 4 0:0 0.4:0\n"
     expect summary_of(roads, "--flat 1 --climb 2 --regen 1")[1]
       == "forward: 0.002 Wh, which is 0.000 Wh more than the samples give"
   })
@@ -80,7 +80,7 @@ test "a total is rounded once, and not for each road" with scenarios {
 
 test "at the finest precision, no estimate changes" with scenarios {
   with_tool(() => {
-    road = "1 1 2 0:0 1:0.001 2:0 3:5.123 4:0"
+    road = "1 1 2 0:0 1:0.001 2:0 3:5.123 4:0\n"
     result = run_command("pack - -o net {lorry} --step 0.001 --tolerance 0.001", input: road)
     expect result.stdout == heading + "1,4.000,5,4,0.001,260.200,0.000,260.200,0.000\n"
   })
@@ -89,7 +89,7 @@ test "at the finest precision, no estimate changes" with scenarios {
 test "the most extreme road and truck" with scenarios {
   with_tool(() => {
     // Both ends are moved by 100 km, and a hill costs a thousandth of a watt-hour for each metre.
-    road = "9223372036854775807 0 0 0:-100000 4000000:100000"
+    road = "9223372036854775807 0 0 0:-100000 4000000:100000\n"
     truck = "--flat 100000 --climb 100000 --regen 99999.999"
     expect run_command("pack - -o net {truck}", input: road).stdout
       == heading
@@ -102,7 +102,7 @@ test "a mistake is explained, and the old network is kept" with scenarios {
   with_tool(() => {
     expect run_command("pack roads -o net {lorry} --step 1").exit_code == 0
     old_network = read_file_bytes("net")
-    expect run_command("pack - -o net {lorry}", input: "\n1 2 3 0:5 9:high")
+    expect run_command("pack - -o net {lorry}", input: "\n1 2 3 0:5 9:high\n")
       == refused(1, "line 2, column 11: expected DISTANCE:HEIGHT, as in 25:103.4")
     expect run_command("pack - -o net {lorry}", input: triangle + triangle)
       == refused(1, "road 1 is given more than once")

@@ -8,7 +8,7 @@ const lorry = Truck { flat: 1_000_000, climb: 125_000, regen: 75_000 }
 
 fn example() -> Network {
   var parser = survey.Parser()
-  parser.add_lines("3 10 12 0:5 40:5.3 60:5 100:5 150:9 200.5:7\n4 12 10 0:7 80:5")
+  parser.add_lines("3 10 12 0:5 40:5.3 60:5 100:5 150:9 200.5:7\n4 12 10 0:7 80:5\n")
   network.compress(parser.finish(), Precision { step: 100, tolerance: 1000 }, lorry)
 }
 

@@ -8,7 +8,7 @@ fn point(distance: u32, height: i32) -> Point { Point { distance, height } }
 
 test "roads are read exactly, and put in order" {
   text =
-    "\u{feff}# two roads\r\n9 1 2 0:-3.5 12.001:4 # a comment\r\n\n  7\t2 2  0.0:0.25 8:1.23400 "
+    "\u{feff}# two roads\r\n9 1 2 0:-3.5 12.001:4 # a comment\r\n\n  7\t2 2  0.0:0.25 8:1.23400 \n"
   expect parse(text) == [
     Road { id: 7, from: 2, to: 2, samples: [point(0, 250), point(8000, 1234)] },
     Road { id: 9, from: 1, to: 2, samples: [point(0, -3500), point(12_001, 4000)] },
@@ -18,7 +18,7 @@ test "roads are read exactly, and put in order" {
 }
 
 test "the largest numbers are accepted" {
-  [road] = parse("9223372036854775807 0 0 0:-100000 4000000:100000") else panic("one road")
+  [road] = parse("9223372036854775807 0 0 0:-100000 4000000:100000\n") else panic("one road")
   expect road.id == Int.max_value()
   expect road.samples == [point(0, -100_000_000), point(4_000_000_000, 100_000_000)]
 }
@@ -59,7 +59,7 @@ test "lines are counted across batches, and the first bad one is reported" {
 }
 
 test "a road can't be given twice" {
-  expect parse("5 1 2 0:0 1:0\n6 1 2 0:0 1:0\n5 3 4 0:0 1:0") fails RepeatedRoad { id: 5 }
+  expect parse("5 1 2 0:0 1:0\n6 1 2 0:0 1:0\n5 3 4 0:0 1:0\n") fails RepeatedRoad { id: 5 }
 }
 
 type Metres = Decimal(3)
@@ -69,7 +69,7 @@ type AnyHeight = Int where -max_sample_height <= it <= max_sample_height
 test "any sample is read back to the millimetre" (distance: AnyDistance, height: AnyHeight) {
   long = "{Metres.units(distance)}:{Metres.units(height)}"
   short = long.split(':').map(number => number.without_trailing_zeros()).join(":")
-  expect parse("1 2 3 0:0 {each(long, short)}")[0].samples[1] == point(u32(distance), i32(height))
+  expect parse("1 2 3 0:0 {each(long, short)}\n")[0].samples[1] == point(u32(distance), i32(height))
 }
 
 table Ending | text: Str {

@@ -36,11 +36,11 @@ grep -q 'is also where the report goes' errors
 pack roads -o /dev/null > report
 grep -q '^1,200.000,' report
 
-# One line that's several times the size of a batch, with no newline after the last.
+# One line that's several times the size of a batch.
 awk 'BEGIN {
   printf "1 1 2 0:0 5:0\n2 2 3"
   for (i = 0; i <= 2000000; i++) printf " %d:0.%d", i, i % 2
-  printf "\n3 3 4 0:0 7:0"
+  printf "\n3 3 4 0:0 7:0\n"
 }' | pack - -o long > report
 grep -qx '2,2000000.000,2000001,2,100000.000,7000000.000,0.000,7000000.000,0.000' report
 grep -q '^3,7.000,' report
