@@ -240,3 +240,28 @@ test "roads aren't lost in a comment that ends with a lone CR" with scenarios {
     expect read_file_bytes("net") is none
   })
 }
+
+fn cut_short(line: Int, column: Int) -> CommandResult {
+  problem = "this line has no line ending, so the input may have been cut short"
+  refused(1, "line {line}, column {column}: {problem}")
+}
+
+const one_climb = "1 1 2 0:100 100:105.5\n"
+
+const one_climb_listing = """
+  truck flat 1000.000 climb 125.000 regen 75.000
+  step 0.100
+  junction 1 100.000
+  junction 2 105.500
+  road 1 1 2 forward 787.500 backward -312.500 0.000:100.000 100.000:105.500
+
+  """
+
+test "a climb that's cut off isn't saved as a descent" with scenarios {
+  with_tool(() => {
+    expect run_command("pack - -o net {lorry}", input: one_climb).stdout
+      == heading + "1,100.000,2,2,0.000,787.500,0.000,-312.500,0.000\n"
+    expect run_command("pack - -o net {lorry}", input: "1 1 2 0:100 100:10") == cut_short(1, 19)
+    expect run_command("unpack net") == CommandResult { stdout: one_climb_listing }
+  })
+}
