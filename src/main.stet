@@ -136,7 +136,14 @@ fn begins_as_a_network(path: Path) -> Bool fails io.Error {
 const batch_size = 1 << 22
 
 fn read_survey(take reader: io.Reader) -> List<survey.Road> {
+  proved require reader.position() == 0, reader.end == system.no_limit
+  claim never uses files except [files.read]
   claim if succeeds { survey.roads_in_order(result) }
+
+  // No road is believed unless the input, however long it is, goes on to the end of a line.
+  claim every input: List<u8> {
+    if succeeds and io.holds(reader.name, input) and result.size > 0 { input.last() == '\n' }
+  }
 
   var parser = survey.Parser(), wanted = batch_size
   while reader.fill(wanted) >= wanted {

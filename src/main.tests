@@ -246,6 +246,10 @@ fn cut_short(line: Int, column: Int) -> CommandResult {
   refused(1, "line {line}, column {column}: {problem}")
 }
 
+fn lone_cr(line: Int, column: Int) -> CommandResult {
+  refused(1, "line {line}, column {column}: a line has to end with LF or CR LF, not a lone CR")
+}
+
 const one_climb = "1 1 2 0:100 100:105.5\n"
 
 const one_climb_listing = """
@@ -263,5 +267,72 @@ test "a climb that's cut off isn't saved as a descent" with scenarios {
       == heading + "1,100.000,2,2,0.000,787.500,0.000,-312.500,0.000\n"
     expect run_command("pack - -o net {lorry}", input: "1 1 2 0:100 100:10") == cut_short(1, 19)
     expect run_command("unpack net") == CommandResult { stdout: one_climb_listing }
+  })
+}
+
+type LineKind = road | road_and_comment | comment | spaces | empty
+data SurveyLine { kind: LineKind, ends_with_cr_lf: Bool }
+type SurveyLines = List<SurveyLine> where it.size <= 3
+
+// Each road is the same climb, and has its line's number for an id.
+fn SurveyLine.text(self, number: Int) -> Text {
+  road = "{number} 1 2 0:100 100:105.5"
+  words: Text = match @kind {
+    :road => road
+    :road_and_comment => "{road} # é"
+    :comment => "# é"
+    :spaces => " \t"
+    :empty => ""
+  }
+
+  words + if @ends_with_cr_lf { "\r\n" } else { "\n" }
+}
+
+// Packs the input from a pipe or a file, and expects that a refusal leaves every file as it was.
+fn pack_or_keep(input: [u8], is_piped: Bool, out: Str) -> CommandResult {
+  before = read_file_bytes(out)
+  write_file("survey", input)
+  result = if is_piped {
+    run_command("pack - -o {out} {lorry}", input: input)
+  } else {
+    run_command("pack survey -o {out} {lorry}")
+  }
+
+  if result.exit_code != 0 { expect read_file_bytes(out) == before }
+  result
+}
+
+test "a survey that's cut anywhere but just after a line ending is refused" (
+  later_lines: SurveyLines,
+  is_piped: Bool,
+  has_network: Bool,
+) with scenarios {
+  lines: List<SurveyLine> = [SurveyLine { kind: :road, ends_with_cr_lf: false }] + later_lines
+  with_tool(() => {
+    if has_network {
+      expect run_command("pack roads -o net {lorry}").exit_code == 0
+    }
+
+    var whole_lines = "", report = copy heading
+    for index, line in lines {
+      number = index + 1
+      text = line.text(number)
+      for size in 1..text.size {
+        result = pack_or_keep(concat([whole_lines, text.bytes[..size]]), is_piped, "net")
+        if text[size - 1] == '\r' {
+          expect result == lone_cr(number, size)
+        } else {
+          expect result == cut_short(number, size + 1)
+        }
+      }
+
+      whole_lines.add(text)
+      if line.kind is :road | :road_and_comment {
+        report.add("{number},100.000,2,2,0.000,787.500,0.000,-312.500,0.000\n")
+      }
+
+      result = pack_or_keep(whole_lines, is_piped, "shorter")
+      expect result.exit_code == 0 and result.stdout == report
+    }
   })
 }
