@@ -15,10 +15,6 @@
 - **Must every hidden hill be recorded, even if the road costs enough without it?** We keep rule 4. If
   both ends of a valley road are raised by 0.5 m, a hill of 0.5 m on its floor isn't recorded. The
   alternative is to record it anyway, which raises the estimate.
-- **Should input that may be cut short be refused?** It has no end mark, so if the program that feeds
-  `pack` dies, what has arrived replaces the network, even if that's nothing. A last sample that's cut
-  from `100:105.5` to `100:10` is believed. Requiring a last line ending would catch most cuts, but
-  refuse some hand-written files. An end mark would catch all, but change the input's format.
 
 ## Rules that must always hold
 1. Roads that meet at a junction have exactly one height there, so every closed loop returns to the
@@ -29,12 +25,16 @@
 5. Between its junctions, a road stays within the tolerance of every sample.
 6. The file holds the network that the report describes, and a damaged file is refused.
 7. `pack` never writes over a file of samples, however they reach it.
+8. A survey that's cut anywhere but just after a line ending never replaces a network.
 
 ## Other rules that a user would notice
 - A number that's finer than a millimetre is refused and not rounded, since lengths have to stay exact.
 - A road can be up to 4,000 km long, a height up to 100 km from zero, a rate up to 100,000 Wh, and an id
   up to 2^63 - 1. These keep the arithmetic exact.
 - A road's id can be given only once. Two roads may join the same junctions, and a road may be a loop.
+- The first bad line is the one that's reported, and a repeated id only if no line is bad. An unended
+  last line is reported as cut short whatever else is wrong with it, unless it has a lone CR. So a cut
+  between CR and LF is reported as a lone CR.
 - Input with no roads gives an empty network.
 - Roads and junctions are printed in order of their ids. Forward is from a road's first junction.
 - An estimate is negative if the road charges the battery, which is never taken to be full.

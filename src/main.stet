@@ -147,6 +147,14 @@ fn read_survey(take reader: io.Reader) -> List<survey.Road> {
 
   var parser = survey.Parser(), wanted = batch_size
   while reader.fill(wanted) >= wanted {
+    invariant reader.name == old reader.name and reader.end == system.no_limit
+    invariant reader.position() > 0 or parser.roads.is_empty()
+    invariant every input: List<u8> {
+      if io.holds(reader.name, input) and reader.position() > 0 {
+        input.get(reader.position() - 1) == '\n'
+      }
+    }
+
     if reader.buffered().find_last('\n') is some(line_end) {
       parser.add_lines(reader.buffered()[..line_end + 1])
       reader.skip(line_end + 1)

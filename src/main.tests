@@ -270,6 +270,22 @@ test "a climb that's cut off isn't saved as a descent" with scenarios {
   })
 }
 
+test "an unended line is reported after an earlier mistake, and before a repeated id"
+    with scenarios {
+  with_tool(() => {
+    write_file("comment", "1 1 2 0:100 100:105.5\r\n# the north dep")
+    expect run_command("pack comment -o net {lorry}") == cut_short(2, 16)
+    expect run_command("pack - -o net {lorry}", input: one_climb + "2 2 3 0:105.5 40:")
+      == cut_short(2, 18)
+    expect run_command("pack - -o net {lorry}", input: "1 1 2 0:0 x\n2 2 3 0:8 100:8")
+      == refused(1, "line 1, column 11: expected DISTANCE:HEIGHT, as in 25:103.4")
+    expect run_command("pack - -o net {lorry}", input: one_climb + one_climb + " ")
+      == cut_short(3, 2)
+    expect run_command("pack - -o net {lorry}", input: one_climb + "x # a\rb") == lone_cr(2, 6)
+    expect read_file_bytes("net") is none
+  })
+}
+
 type LineKind = road | road_and_comment | comment | spaces | empty
 data SurveyLine { kind: LineKind, ends_with_cr_lf: Bool }
 type SurveyLines = List<SurveyLine> where it.size <= 3

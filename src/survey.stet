@@ -28,6 +28,7 @@ pub spec fn roads_in_order(roads: [Road]) -> Bool {
 
 pub table Problem | message: Str {
   lone_cr         | "a line has to end with LF or CR LF, not a lone CR"
+  cut_short       | "this line has no line ending, so the input may have been cut short"
   bad_id          | "expected the ids of a road and its two junctions, each from 0 to 2^63 - 1"
   bad_sample      | "expected DISTANCE:HEIGHT, as in 25:103.4"
   too_precise     | "a number can't be finer than a millimetre"
@@ -50,14 +51,20 @@ RepeatedRoad is Shown {
 }
 
 // Takes the input a batch of lines at a time, so that its text is never all in memory.
-pub type Parser { roads: List<Road> = [], lines_read: Int = 0 }
+pub type Parser { pub readonly roads: List<Road> = [], lines_read: Int = 0 }
+  claim @roads.size <= @lines_read
 
 pub fn Parser.new() -> Parser { Parser {} }
 
-// The batch has to end where a line does.
+// A batch that stops partway through a line is refused as cut short, unless an earlier line is bad.
 pub fn Parser.add_lines(edit self, batch: [u8]) fails BadLine {
+  claim if succeeds and batch.last() != '\n' {
+    @roads == old @roads and (batch.is_empty() or @roads.is_empty())
+  }
+
   text = if @lines_read == 0 { batch.strip_prefix(byte_order_mark) else batch } else { batch }
-  lines = text.lines()
+  ended = if text.find_last('\n') is some(line_end) { line_end + 1 } else { 0 }
+  lines = text[..ended].lines()
   first_line = @lines_read + 1
   parsed = parallel.filled_by(lines.size, i => parse_line(lines[i], first_line + i))
   for road in take parsed {
@@ -65,6 +72,13 @@ pub fn Parser.add_lines(edit self, batch: [u8]) fails BadLine {
   }
 
   @lines_read += lines.size
+
+  // What's left of a line may read as a different road, or have a mistake that the cut made.
+  unended = text[ended..]
+  if not unended.is_empty() {
+    refuse_lone_cr(unended, @lines_read + 1)
+    fail BadLine { line: @lines_read + 1, column: unended.size + 1, problem: :cut_short }
+  }
 }
 
 // Returns the roads in order of their ids.
@@ -90,15 +104,18 @@ fn parse_line(line: [u8], number: Int) -> Road? fails BadLine {
   claim never panics
   claim terminates
 
-  // An editor would start a new line here, so a comment mustn't run on over the roads after it.
-  if line.find('\r') is some(at) {
-    fail BadLine { line: number, column: at + 1, problem: :lone_cr }
-  }
-
+  refuse_lone_cr(line, number)
   var scanner = Scanner { text: line[..line.find_or_end('#')] }
   if not scanner.start_word() { return none }
   scanner.road() catch problem {
     fail BadLine { line: number, column: scanner.word_start + 1, problem }
+  }
+}
+
+// An editor would start a new line there, so a comment mustn't run on over the roads after it.
+fn refuse_lone_cr(line: [u8], number: Int) fails BadLine {
+  if line.find('\r') is some(at) {
+    fail BadLine { line: number, column: at + 1, problem: :lone_cr }
   }
 }
 

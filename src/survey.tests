@@ -58,6 +58,11 @@ test "lines are counted across batches, and the first bad one is reported" {
   expect parser.add_lines("# fine\nbad\nworse\n") fails BadLine { line: 4, .. }
 }
 
+test "a byte order mark isn't part of an unended first line, unless it's cut too" {
+  expect parse("\u{feff}1 2") fails BadLine { line: 1, column: 4, problem: :cut_short }
+  expect parse([0xef, 0xbb]) fails BadLine { line: 1, column: 3, problem: :cut_short }
+}
+
 test "a road can't be given twice" {
   expect parse("5 1 2 0:0 1:0\n6 1 2 0:0 1:0\n5 3 4 0:0 1:0\n") fails RepeatedRoad { id: 5 }
 }

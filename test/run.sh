@@ -41,7 +41,7 @@ awk 'BEGIN {
   printf "1 1 2 0:0 5:0\n2 2 3"
   for (i = 0; i <= 2000000; i++) printf " %d:0.%d", i, i % 2
   printf "\n3 3 4 0:0 7:0\n"
-}' | pack - -o long > report
+}' | tee long_line | pack - -o long > report
 grep -qx '2,2000000.000,2000001,2,100000.000,7000000.000,0.000,7000000.000,0.000' report
 grep -q '^3,7.000,' report
 
@@ -55,6 +55,26 @@ pack late -o never 2> errors || code=$?
 [ "$code" = 1 ]
 [ ! -e never ]
 grep -q '^roadclimb: line 600001, column 11: ' errors
+
+# A cut is noticed on either side of a batch's end, and in a line that's longer than a batch.
+cp net before
+is_cut_short() {
+  code=0
+  pack "$1" -o net > report 2> errors || code=$?
+  [ "$code" = 1 ]
+  [ ! -s report ]
+  grep -q "^roadclimb: line $2, .* cut short$" errors
+  cmp net before
+}
+
+for size in 4194303 4194304 4194305 8388608; do
+  head -c "$size" late > cut
+  line=$(($(wc -l < cut) + 1))
+  is_cut_short cut "$line"
+  cat cut | is_cut_short - "$line"
+done
+
+head -c 9000000 long_line | is_cut_short - 2
 
 # Output that can't be written is an error, for both commands.
 ln -s circular circular
