@@ -270,6 +270,19 @@ test "a climb that's cut off isn't saved as a descent" with scenarios {
   })
 }
 
+fn no_roads() -> CommandResult { refused(1, "the input has no roads") }
+
+test "input with no roads doesn't empty the network" with scenarios {
+  with_tool(() => {
+    expect run_command("pack - -o net {lorry}", input: one_climb).exit_code == 0
+    input = each("", "# ROAD FROM TO  DISTANCE:HEIGHT\n\n", "\u{feff}")
+    write_file("survey", input)
+    expect run_command("pack - -o net {lorry}", input: input) == no_roads()
+    expect run_command("pack survey -o net {lorry}") == no_roads()
+    expect run_command("unpack net") == CommandResult { stdout: one_climb_listing }
+  })
+}
+
 test "an unended line is reported after an earlier mistake, and before a repeated id"
     with scenarios {
   with_tool(() => {
