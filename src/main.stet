@@ -70,6 +70,9 @@ fn pack(input: cli.FileOrDash, options: Pack) fails Failure {
       and network_file.decode(bytes) == made
   }
 
+  // The trucks are never left with an empty network.
+  claim before io.save(_, bytes, _) { network_file.decode(bytes).roads.size > 0 }
+
   // No file is written until it has passed the check.
   claim before io.save(path, _, _) { check_replaceable(path) returned _ }
 

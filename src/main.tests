@@ -301,7 +301,7 @@ test "an unended line is reported after an earlier mistake, and before a repeate
 
 type LineKind = road | road_and_comment | comment | spaces | empty
 data SurveyLine { kind: LineKind, ends_with_cr_lf: Bool }
-type SurveyLines = List<SurveyLine> where it.size <= 3
+type SurveyLines = List<SurveyLine> where it.size <= 4
 
 // Each road is the same climb, and has its line's number for an id.
 fn SurveyLine.text(self, number: Int) -> Text {
@@ -331,18 +331,19 @@ fn pack_or_keep(input: [u8], is_piped: Bool, out: Str) -> CommandResult {
   result
 }
 
-test "a survey that's cut anywhere but just after a line ending is refused" (
-  later_lines: SurveyLines,
+test "a survey is packed only if it has a road and stops just after a line ending" (
+  lines: SurveyLines,
   is_piped: Bool,
   has_network: Bool,
 ) with scenarios {
-  lines: List<SurveyLine> = [SurveyLine { kind: :road, ends_with_cr_lf: false }] + later_lines
   with_tool(() => {
     if has_network {
       expect run_command("pack roads -o net {lorry}").exit_code == 0
     }
 
-    var whole_lines = "", report = copy heading
+    expect pack_or_keep("", is_piped, "net") == no_roads()
+
+    var whole_lines = "", whole_rows = ""
     for index, line in lines {
       number = index + 1
       text = line.text(number)
@@ -357,11 +358,15 @@ test "a survey that's cut anywhere but just after a line ending is refused" (
 
       whole_lines.add(text)
       if line.kind is :road | :road_and_comment {
-        report.add("{number},100.000,2,2,0.000,787.500,0.000,-312.500,0.000\n")
+        whole_rows.add("{number},100.000,2,2,0.000,787.500,0.000,-312.500,0.000\n")
       }
 
-      result = pack_or_keep(whole_lines, is_piped, "shorter")
-      expect result.exit_code == 0 and result.stdout == report
+      if whole_rows.is_empty() {
+        expect pack_or_keep(whole_lines, is_piped, "net") == no_roads()
+      } else {
+        result = pack_or_keep(whole_lines, is_piped, "shorter")
+        expect result.exit_code == 0 and result.stdout == heading + whole_rows
+      }
     }
   })
 }
