@@ -25,7 +25,8 @@
 5. Between its junctions, a road stays within the tolerance of every sample.
 6. The file holds the network that the report describes, and a damaged file is refused.
 7. `pack` never writes over a file of samples, however they reach it.
-8. A survey that's cut anywhere but just after a line ending never replaces a network.
+8. A survey that's cut anywhere but just after a line ending never replaces a network, and neither does
+   one with no roads.
 
 ## Other rules that a user would notice
 - A number that's finer than a millimetre is refused and not rounded, since lengths have to stay exact.
@@ -35,7 +36,9 @@
 - The first bad line is the one that's reported, and a repeated id only if no line is bad. An unended
   last line is reported as cut short whatever else is wrong with it, unless it has a lone CR. So a cut
   between CR and LF is reported as a lone CR.
-- Input with no roads gives an empty network.
+- Input that has no roads and an unended last line is reported as cut short. A byte order mark by itself
+  isn't a line, so that's reported as having no roads.
+- An empty network that an earlier version saved still unpacks, and `pack` may replace it.
 - Roads and junctions are printed in order of their ids. Forward is from a road's first junction.
 - An estimate is negative if the road charges the battery, which is never taken to be full.
 - Printed energies are rounded up to a thousandth of a watt-hour. A total is rounded once, so it can be

@@ -54,9 +54,9 @@ Distances start at 0 and rise, and the last is the road's length. Lines end with
 lone CR is refused.
 
 The last line needs its line ending too, even if it's only a comment or spaces. Without one, `pack`
-takes the input to have been cut short, exits with 1 and leaves `--out` as it was. **A cut that falls
-exactly after a line ending, with a road before it, isn't noticed.** It can't be told from a shorter
-survey, so the roads that arrived replace the network.
+takes the input to have been cut short, exits with 1 and leaves `--out` as it was. It refuses input
+with no roads in the same way. **A cut that falls exactly after a line ending, with a road before it,
+isn't noticed.** It can't be told from a shorter survey, so the roads that arrived replace the network.
 
     energy = flat × kilometres + climb × metres climbed − regen × metres descended
 
@@ -90,8 +90,8 @@ about 2 seconds and 870 MB of memory. With the truck above, its total estimate r
 **Proved of the rest:**
 - No line of input can crash the parser, and every road that it accepts is within the limits. That it
   accepts good lines, and reads the right numbers from them, is only tested.
-- However long the input is, no road from it is packed unless it ends with a line ending. That assumes
-  that a file doesn't change while it's read. Which mistake is reported is only tested.
+- Input of any size is packed only if it ends with a line ending, assuming that a file doesn't change
+  while it's read. No network without a road is saved. Which mistake is reported is only tested.
 - `pack` compresses the roads that it read, with the options that it was given. It saves that network,
   and only then reports on it. No file but `--out` is changed.
 - The energies that are worked out for a road are the model's, the totals are their sums over all

@@ -93,6 +93,7 @@ fn pack(input: cli.FileOrDash, options: Pack) fails Failure {
     fail match e {
       io.Error(reason) => Failure { exit: :cannot_start, message: "{reason}" }
       survey.BadLine(line) => Failure { exit: :bad_input, message: "{line}" }
+      survey.NoRoads(reason) => Failure { exit: :bad_input, message: "{reason}" }
       survey.RepeatedRoad(road) => Failure { exit: :bad_input, message: "{road}" }
     }
   }
@@ -141,11 +142,11 @@ const batch_size = 1 << 22
 fn read_survey(take reader: io.Reader) -> List<survey.Road> {
   proved require reader.position() == 0, reader.end == system.no_limit
   claim never uses files except [files.read]
-  claim if succeeds { survey.roads_in_order(result) }
+  claim if succeeds { result.size > 0 and survey.roads_in_order(result) }
 
   // No road is believed unless the input, however long it is, goes on to the end of a line.
   claim every input: List<u8> {
-    if succeeds and io.holds(reader.name, input) and result.size > 0 { input.last() == '\n' }
+    if succeeds and io.holds(reader.name, input) { input.last() == '\n' }
   }
 
   var parser = survey.Parser(), wanted = batch_size

@@ -1,4 +1,5 @@
 // These tests run the real main on a simulated machine.
+import codec
 import server/scenarios {
   CommandResult, check_all_or_nothing, check_concurrent, run_command, read_file, read_file_bytes,
   write_file,
@@ -166,11 +167,17 @@ test "unpack lists the network, with the energies that pack reported" with scena
   })
 }
 
-test "a network with no roads is packed and unpacked" with scenarios {
+// An earlier version of pack saved this for empty input.
+const empty_network = "5243503100e00800843800280e00dd791baa1ef1"
+
+test "an old network with no roads can be unpacked and replaced" with scenarios {
   with_tool(() => {
-    expect run_command("pack - -o net {lorry}", input: "# nothing yet\n").stdout == heading
+    write_file("net", codec.from_hex(empty_network) else panic("it's hex"))
     expect run_command("unpack net")
       == CommandResult { stdout: "truck flat 1000.000 climb 125.000 regen 75.000\nstep 0.100\n" }
+
+    expect run_command("pack roads -o net {lorry}").exit_code == 0
+    expect run_command("unpack net") == CommandResult { stdout: listing }
   })
 }
 

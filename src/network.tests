@@ -29,7 +29,7 @@ test "a road whose two ends are one junction comes back to its height" {
 }
 
 test "a network may be empty" {
-  expect compressed("") == Network { truck: lorry, step: 100, junctions: [], roads: [] }
+  expect compress([], usual, lorry) == Network { truck: lorry, step: 100, junctions: [], roads: [] }
 }
 
 // With so few junctions, generated roads often meet, run side by side, or loop.

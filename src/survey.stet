@@ -41,6 +41,7 @@ pub table Problem | message: Str {
 
 pub data BadLine { line: Int, column: Int, problem: Problem }
 pub data RepeatedRoad { id: Id }
+pub data NoRoads {}
 
 BadLine is Shown {
   fn text(self) -> Text { "line {@line}, column {@column}: {@problem.message}" }
@@ -48,6 +49,10 @@ BadLine is Shown {
 
 RepeatedRoad is Shown {
   fn text(self) -> Text { "road {@id} is given more than once" }
+}
+
+NoRoads is Shown {
+  fn text(self) -> Text { "the input has no roads" }
 }
 
 // Takes the input a batch of lines at a time, so that its text is never all in memory.
@@ -82,12 +87,14 @@ pub fn Parser.add_lines(edit self, batch: [u8]) fails BadLine {
 }
 
 // Returns the roads in order of their ids.
-pub fn Parser.finish(take self) -> List<Road> fails RepeatedRoad {
+pub fn Parser.finish(take self) -> List<Road> fails NoRoads | RepeatedRoad {
   claim never panics
+  claim (fails NoRoads) == (old @roads).is_empty()
   claim if succeeds {
     is_permutation(result, old @roads) and roads_in_order(result)
   }
 
+  if @roads.is_empty() { fail NoRoads {} }
   var roads = take @roads
   roads.sort_by_int(road => road.id)
   for i in 1..roads.size {

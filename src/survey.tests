@@ -14,7 +14,7 @@ test "roads are read exactly, and put in order" {
     Road { id: 9, from: 1, to: 2, samples: [point(0, -3500), point(12_001, 4000)] },
   ]
 
-  expect parse("").is_empty()
+  expect parse("") fails NoRoads {}
 }
 
 test "the largest numbers are accepted" {
@@ -99,8 +99,12 @@ test "every road that an editor would show is read, or the input is refused" (
     text.add(line.ending.text)
   }
 
-  roads = parse(text) catch _ {
-    expect lines.any(line => line.ending is :cr)
+  roads = parse(text) catch e {
+    match e {
+      NoRoads(_) => expect ids.is_empty()
+      else => expect lines.any(line => line.ending is :cr)
+    }
+
     return
   }
 

@@ -4,7 +4,7 @@ set -eu
 
 pack() { "$PROGRAM" pack --flat 1000 --climb 125 --regen 75 "$@"; }
 
-echo '1 10 11 0:5 100:5.5 200:5' > roads
+printf '# one road\n1 10 11 0:5 100:5.5 200:5\n' > roads
 pack roads -o net > report
 grep -qx '1,200.000,3,2,0.500,225.000,0.000,225.000,0.000' report
 pack - -o redirected < roads > report
@@ -75,6 +75,13 @@ for size in 4194303 4194304 4194305 8388608; do
 done
 
 head -c 9000000 long_line | is_cut_short - 2
+
+# Several batches of comments are still no roads.
+code=0
+sed 's/^/# /' late | pack - -o net 2> errors || code=$?
+[ "$code" = 1 ]
+grep -q 'no roads' errors
+cmp net before
 
 # Output that can't be written is an error, for both commands.
 ln -s circular circular
