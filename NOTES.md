@@ -1,27 +1,15 @@
 # Notes
 
 ## Open questions about the spec
-- **Which energy model?** The spec only says "simple". Ours has three rates: energy per kilometre,
-  energy per metre climbed, and energy recovered per metre descended. A truck that recovers all that
-  it spends on a climb is refused, since no rounding of a junction is then safe in both directions.
-- **What if roads disagree about a junction's height?** They share the median of their end samples,
-  rounded, however far apart those are. Each road's energy is still judged against its own samples.
-  So two level roads that disagree by 8 m each get a slope of 4 m, and 6 m of hills with README.md's
-  truck. The alternative is to refuse a survey whose ends move more than some limit.
-- **Does "never lowers" cover part of a road?** We take it to mean whole roads, and so any route from
-  junction to junction. An estimate for part of a road can be too low. In `0:0 100:1 200:0 300:0`, the
-  first 100 m take 225 Wh with that truck, but the file only says that the hill is somewhere in the
-  300 m, and a third of the road's estimate is 117 Wh. Covering parts would take a larger file.
-- **Must every hidden hill be recorded, even if the road costs enough without it?** We keep rule 4. If
-  both ends of a valley road are raised by 0.5 m, a hill of 0.5 m on its floor isn't recorded. The
-  alternative is to record it anyway, which raises the estimate.
+None.
 
 ## Rules that must always hold
 1. Roads that meet at a junction have exactly one height there, so every closed loop returns to the
    height that it started at.
-2. Compression never makes a road look cheaper to drive than its samples do, in either direction.
+2. Compression never makes a whole road look cheaper to drive than its samples do, in either direction.
+   So the same holds for any route from junction to junction, but not for part of a road.
 3. Every road keeps its exact length.
-4. No road is padded with more hidden climbing than rule 2 needs.
+4. No road is padded with more hidden climbing than rule 2 needs, even if a hill goes unrecorded.
 5. Between its junctions, a road stays within the tolerance of every sample.
 6. The file holds the network that the report describes, and a damaged file is refused.
 7. `pack` never writes over a file of samples, however they reach it.
@@ -29,6 +17,11 @@
    one with no roads.
 
 ## Other rules that a user would notice
+- The energy model has just README.md's three rates. A truck that recovers all that it spends on a climb
+  is refused, since no rounding of a junction is then safe in both directions.
+- A junction takes the rounded median of its roads' end samples, however far apart those are. Each
+  road's energy is still judged against its own samples, so the error is on the safe side, and the
+  report shows it.
 - A number that's finer than a millimetre is refused and not rounded, since lengths have to stay exact.
 - A road can be up to 4,000 km long, a height up to 100 km from zero, a rate up to 100,000 Wh, and an id
   up to 2^63 - 1. These keep the arithmetic exact.

@@ -5,6 +5,11 @@ hills would make that estimate too hopeful, so each road keeps a few breakpoints
 climbing hidden between them. Roads share one rounded height at each junction, and keep their exact
 lengths.
 
+Compression never lowers the estimate for a whole road, or for a route from junction to junction. **An
+estimate for part of a road can be too low,** since the file doesn't say where a hill lies between two
+breakpoints. With the truck below, the first 100 m of `0:0 100:1 200:0 300:0` take 225 Wh, but a third
+of the road's estimate is 117 Wh.
+
 ## Try it
 
     stet build -o tmp/roadclimb
