@@ -93,10 +93,11 @@ about 2 seconds and 870 MB of memory. With the truck above, its total estimate r
 - A junction is between the lowest and the highest of its roads' end samples, to within half a step.
 
 **Proved of the rest:**
-- No line of input can crash the parser, and every road that it accepts is within the limits. That it
-  accepts good lines, and reads the right numbers from them, is only tested.
+- No whole line of input can crash the parser, and every road that it accepts is within the limits.
+  That it accepts good lines, and reads the right numbers from them, is only tested.
 - Input of any size is packed only if it ends with a line ending, assuming that a file doesn't change
-  while it's read. No network without a road is saved. Which mistake is reported is only tested.
+  while it's read. No network without a road is saved. How such input is reported, with no crash, is
+  only tested, by cutting small surveys at every byte and large ones at a few.
 - `pack` compresses the roads that it read, with the options that it was given. It saves that network,
   and only then reports on it. No file but `--out` is changed.
 - The energies that are worked out for a road are the model's, the totals are their sums over all

@@ -144,7 +144,7 @@ fn read_survey(take reader: io.Reader) -> List<survey.Road> {
   claim never uses files except [files.read]
   claim if succeeds { result.size > 0 and survey.roads_in_order(result) }
 
-  // No road is believed unless the input, however long it is, goes on to the end of a line.
+  // No input is believed, however long it is, unless it stops at the end of a line.
   claim every input: List<u8> {
     if succeeds and io.holds(reader.name, input) { input.last() == '\n' }
   }
@@ -152,6 +152,8 @@ fn read_survey(take reader: io.Reader) -> List<survey.Road> {
   var parser = survey.Parser(), wanted = batch_size
   while reader.fill(wanted) >= wanted {
     invariant reader.name == old reader.name and reader.end == system.no_limit
+
+    // Every road so far came from the bytes that were skipped, and those end with a line ending.
     invariant reader.position() > 0 or parser.roads.is_empty()
     invariant every input: List<u8> {
       if io.holds(reader.name, input) and reader.position() > 0 {

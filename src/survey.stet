@@ -63,6 +63,7 @@ pub fn Parser.new() -> Parser { Parser {} }
 
 // A batch that stops partway through a line is refused as cut short, unless an earlier line is bad.
 pub fn Parser.add_lines(edit self, batch: [u8]) fails BadLine {
+  // Only an empty batch, or a byte order mark before any road, is accepted without a line ending.
   claim if succeeds and batch.last() != '\n' {
     @roads == old @roads and (batch.is_empty() or @roads.is_empty())
   }
