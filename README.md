@@ -63,6 +63,8 @@ takes the input to have been cut short, exits with 1 and leaves `--out` as it wa
 with no roads in the same way. **A cut that falls exactly after a line ending, with a road before it,
 isn't noticed.** It can't be told from a shorter survey, so the roads that arrived replace the network.
 
+The truck is described by three rates:
+
     energy = flat × kilometres + climb × metres climbed − regen × metres descended
 
 | Option | Meaning |
