@@ -1,7 +1,9 @@
 # Notes
 
 ## Open questions about the spec
-None.
+- Should a trip pass if it starts below the reserve, and charges before its first road? It does for now,
+  since the ticket judges only the roads' lowests, and the charge that it needs can then be less than the
+  reserve. Such a truck is below the reserve until it has charged, but never while it's on a road.
 
 ## Rules that must always hold
 1. Roads that meet at a junction have exactly one height there, so every closed loop returns to the
@@ -15,6 +17,11 @@ None.
 7. `pack` never writes over a file of samples, however they reach it.
 8. A survey that's cut anywhere but just after a line ending never replaces a network, and neither does
    one with no roads.
+9. No charge that `drive` prints is higher than the truck would have there by driving over the original
+   samples with the same battery. So a trip that passes never goes below the reserve, even partway along
+   a road.
+10. With the starting charge that's reported as needed, the trip passes. With 0.001 Wh less, it doesn't.
+11. `drive` changes no file.
 
 ## Other rules that a user would notice
 - The energy model has just README.md's three rates. A truck that recovers all that it spends on a climb
@@ -33,9 +40,10 @@ None.
   isn't a line, so that's reported as having no roads.
 - An empty network that an earlier version saved still unpacks, and `pack` may replace it.
 - Roads and junctions are printed in order of their ids. Forward is from a road's first junction.
-- An estimate is negative if the road charges the battery, which is never taken to be full.
-- Printed energies are rounded up to a thousandth of a watt-hour. A total is rounded once, so it can be
-  less than the sum of its rows.
+- In `pack` and `unpack`, an estimate is negative if the road charges the battery, which they never take
+  to be full.
+- Printed energies are rounded up to a thousandth of a watt-hour, and so is the charge that a trip needs.
+  Other charges are rounded down. A total is rounded once, so it can be less than the sum of its rows.
 - A hill is recorded in the span that hides it, to within rounding. Whatever else a road needs, as for
   a moved junction, goes in its last span. If rounding or a moved junction has already added climbing,
   rule 4 may leave less than the hills, and then it's the later spans that go short.
@@ -44,3 +52,9 @@ None.
 - `pack` replaces its output file all at once, before it reports. It only replaces a file that's empty
   or begins as a network does, and otherwise exits with 2. It does the same if `--out` is the file or
   pipe that the report or the summary goes to.
+- A trip's lowest road is chosen before rounding, so an earlier road may print the same lowest.
+- A trip follows a survey's rules for a byte order mark, a lone CR and an unended last line, and for how
+  numbers are written. So `charge 1.5000` is accepted, and `charge 1e3`, `charge +5` and `charge .5` aren't.
+- A trip with no `start` line is refused at its first `road` or `charge` line, or else as having no roads.
+- `drive` reads the network before it opens the trip. So a damaged network exits with 1 even if the trip
+  can't be read.
