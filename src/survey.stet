@@ -68,8 +68,8 @@ pub fn Parser.add_lines(edit self, batch: [u8]) fails BadLine {
     @roads == old @roads and (batch.is_empty() or @roads.is_empty())
   }
 
-  text = if @lines_read == 0 { batch.strip_prefix(byte_order_mark) else batch } else { batch }
-  ended = if text.find_last('\n') is some(line_end) { line_end + 1 } else { 0 }
+  text = if @lines_read == 0 { without_byte_order_mark(batch) } else { batch }
+  ended = end_of_whole_lines(text)
   lines = text[..ended].lines()
   first_line = @lines_read + 1
   parsed = parallel.filled_by(lines.size, i => parse_line(lines[i], first_line + i))
@@ -78,13 +78,7 @@ pub fn Parser.add_lines(edit self, batch: [u8]) fails BadLine {
   }
 
   @lines_read += lines.size
-
-  // What's left of a line may read as a different road, or have a mistake that the cut made.
-  unended = text[ended..]
-  if not unended.is_empty() {
-    refuse_lone_cr(unended, @lines_read + 1)
-    fail BadLine { line: @lines_read + 1, column: unended.size + 1, problem: :cut_short }
-  }
+  refuse_unended(text[ended..], @lines_read + 1)
 }
 
 // Returns the roads in order of their ids.
@@ -105,15 +99,53 @@ pub fn Parser.finish(take self) -> List<Road> fails NoRoads | RepeatedRoad {
   roads
 }
 
+// Reads another kind of input by a survey's rules for comments, spacing and line endings. `handle`
+// is given the number and the words of each line that has any.
+pub fn each_line<E>(input: [u8], handle: fn(Int, [[u8]]) fails E) fails BadLine | E {
+  text = without_byte_order_mark(input)
+  ended = end_of_whole_lines(text)
+  lines = text[..ended].lines()
+  for i, line in lines {
+    var scanner = Scanner.of(line, i + 1), words = List<[u8]>()
+    while scanner.start_word() { words.push(scanner.finish_word()) }
+    if not words.is_empty() { handle(i + 1, words) }
+  }
+
+  refuse_unended(text[ended..], lines.size + 1)
+}
+
+// Reads a number that's written as a survey's are, and returns its thousandths. Returns none if
+// the word is anything else, or they aren't from 0 to the limit.
+pub fn parse_thousandths(word: [u8], limit: Size) -> Int? {
+  claim if result is some(count) { 0 <= count <= limit }
+
+  var scanner = Scanner { text: word }
+  count = scanner.millimetres(limit, :bad_sample) catch _ { return none }
+  if count >= 0 and scanner.at == word.size { count } else { none }
+}
+
 const byte_order_mark: [u8] = [0xef, 0xbb, 0xbf]
+
+fn without_byte_order_mark(text: [u8]) -> [u8] { text.strip_prefix(byte_order_mark) else text }
+
+fn end_of_whole_lines(text: [u8]) -> Size {
+  if text.find_last('\n') is some(line_end) { line_end + 1 } else { 0 }
+}
+
+// What's left of a line may read as a different road, or have a mistake that the cut made.
+fn refuse_unended(rest: [u8], number: Int) fails BadLine {
+  if not rest.is_empty() {
+    refuse_lone_cr(rest, number)
+    fail BadLine { line: number, column: rest.size + 1, problem: :cut_short }
+  }
+}
 
 // Returns none for a line that's blank, or is only a comment.
 fn parse_line(line: [u8], number: Int) -> Road? fails BadLine {
   claim never panics
   claim terminates
 
-  refuse_lone_cr(line, number)
-  var scanner = Scanner { text: line[..line.find_or_end('#')] }
+  var scanner = Scanner.of(line, number)
   if not scanner.start_word() { return none }
   scanner.road() catch problem {
     fail BadLine { line: number, column: scanner.word_start + 1, problem }
@@ -128,6 +160,12 @@ fn refuse_lone_cr(line: [u8], number: Int) fails BadLine {
 }
 
 type Scanner { text: [u8], at: Size = 0, word_start: Size = 0 }
+
+// Scans the part of the line that's before any comment.
+fn Scanner.of(line: [u8], number: Int) -> Scanner fails BadLine {
+  refuse_lone_cr(line, number)
+  Scanner { text: line[..line.find_or_end('#')] }
+}
 
 fn Scanner.road(edit self) -> Road fails Problem {
   id = @id()
@@ -154,8 +192,7 @@ fn Scanner.road(edit self) -> Road fails Problem {
 
 fn Scanner.id(edit self) -> Id fails Problem {
   _ = @start_word()
-  while not @is_at_word_end() { @at += 1 }
-  @text[@word_start..@at].parse_digits(10) else fail :bad_id
+  @finish_word().parse_digits(10) else fail :bad_id
 }
 
 inline fn Scanner.sample(edit self) -> Point fails Problem {
@@ -212,6 +249,12 @@ inline fn Scanner.start_word(edit self) -> Bool {
   while @at < @text.size and is_blank(@text[@at]) { @at += 1 }
   @word_start = @at
   @at < @text.size
+}
+
+// Moves to the end of the word that was started, and returns it.
+inline fn Scanner.finish_word(edit self) -> [u8] {
+  while not @is_at_word_end() { @at += 1 }
+  @text[@word_start..@at]
 }
 
 inline fn Scanner.is_at_word_end(self) -> Bool { @at >= @text.size or is_blank(@text[@at]) }

@@ -110,3 +110,36 @@ test "every road that an editor would show is read, or the input is refused" (
 
   expect roads.map(road => Int(road.id)) == ids
 }
+
+fn words_by_line(input: [u8]) -> List<Text> {
+  var lines = List<Text>()
+  each_line(input, (number, words) => {
+    lines.push("{number}: {words.map(word => word.utf8_lossy()).join("|")}")
+  })
+
+  lines
+}
+
+test "other input has a survey's comments, spacing and line endings" {
+  expect words_by_line("\u{feff} a\t b#c\r\n\n # d\ne\u{c}f \n") == ["1: a|b", "4: e\u{c}f"]
+  expect words_by_line("\u{feff}").is_empty()
+  expect words_by_line("a\n# b\rc\n") fails BadLine { line: 2, column: 4, problem: :lone_cr }
+  expect words_by_line("a\nb\r") fails BadLine { line: 2, column: 2, problem: :lone_cr }
+  expect words_by_line("a\n\n ") fails BadLine { line: 3, column: 2, problem: :cut_short }
+}
+
+test parse_thousandths {
+  "0", 9000                       => 0
+  "1.5", 9000                     => 1500
+  "1.23400", 9000                 => 1234
+  "9", 9000                       => 9000
+  "9.001", 9000                   => none
+  "99999999999999999999999", 9000 => none
+  "-0.001", 9000                  => none
+  "1.2345", 9000                  => none
+  "1e0", 9000                     => none
+  "+5", 9000                      => none
+  ".5", 9000                      => none
+  "5.", 9000                      => none
+  "", 9000                        => none
+}
