@@ -6,12 +6,14 @@ import ./terrain {
 }
 
 pub const max_rate = 100_000_000
+pub const max_charge = 100_000_000_000
 
 // No road needs more hidden climbing than this, and with it a road's total still fits in an Int.
 pub const max_hidden = 1 << 60
 
-// In milliwatt-hours.
+// Both are in milliwatt-hours.
 pub type Rate = Int where 0 <= it <= max_rate
+pub type Charge = Int where 0 <= it <= max_charge
 
 // `flat` is spent on each kilometre and `climb` on each metre gained. `regen` is recovered from
 // each metre lost.
