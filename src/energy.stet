@@ -15,6 +15,9 @@ pub const max_hidden = 1 << 60
 pub type Rate = Int where 0 <= it <= max_rate
 pub type Charge = Int where 0 <= it <= max_charge
 
+// Energies are worked out in nanowatt-hours, in which they're exact.
+pub const milliwatt_hour = 1_000_000
+
 // `flat` is spent on each kilometre and `climb` on each metre gained. `regen` is recovered from
 // each metre lost.
 pub data Truck { flat: Rate, climb: Rate, regen: Rate } where regen < climb

@@ -1,7 +1,7 @@
 // The text that the commands print: what compression did to each road's energy, and what a network
 // holds.
 import parallel
-import ./energy { Truck, backward_energy, forward_energy }
+import ./energy { Truck, backward_energy, forward_energy, milliwatt_hour }
 import ./network { Network }
 import ./survey
 import ./terrain { Terrain }
@@ -199,7 +199,9 @@ fn in_pieces(count: Size, add: pure fn(Int, edit Text)) -> List<Text> {
 fn metres(millimetres: Int) -> Text { thousandths(millimetres) }
 
 // Rounds up to a thousandth, so that even the printed estimate isn't too hopeful.
-fn watt_hours(nanowatt_hours: i128) -> Text { thousandths(-(-nanowatt_hours).floor_div(1_000_000)) }
+fn watt_hours(nanowatt_hours: i128) -> Text {
+  thousandths(-(-nanowatt_hours).floor_div(milliwatt_hour))
+}
 
 fn thousandths(count: i128) -> Text {
   size = count.abs()
