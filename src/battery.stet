@@ -30,7 +30,7 @@ pub data Battery { capacity: Charge, reserve: Charge } where reserve <= capacity
 pub data Level { lowest: i128, charge: i128 }
 
 // There's a level for each load, and the roads are given by their positions among those.
-pub data Outcome { levels: List<Level>, lowest_road: Size, first_failure: Size? }
+pub data Outcome { levels: List<Level>, lowest_road: Size, first_failure: Size?, needed: Charge? }
 
 pub fn Battery.judge(self, start: Charge, loads: [Load]) -> Outcome {
   require start <= @capacity, loads.any(load => load.is_road)
@@ -39,6 +39,7 @@ pub fn Battery.judge(self, start: Charge, loads: [Load]) -> Outcome {
   Outcome {
     lowest_road: lowest_road(loads, levels),
     first_failure: @first_failure(loads, levels),
+    needed: @least_start(loads),
     levels,
   }
 }
@@ -74,4 +75,24 @@ fn lowest_road(loads: [Load], levels: [Level]) -> Size {
   }
 
   lowest
+}
+
+// Returns the least starting charge with which the trip passes, or none if none is enough.
+//
+// A charge is held down either by what the truck started with, or by the last time that the battery
+// was full. No start does better against the second than a full one. If that passes, only the first
+// matters, and the start has to cover each road as if the battery had no limit.
+fn Battery.least_start(self, loads: [Load]) -> Charge? {
+  if @first_failure(loads, @levels(@capacity, loads)) is not none { return none }
+
+  var needed: i128 = 0, used: i128 = 0
+  for load in loads {
+    if load.is_road {
+      needed = max(needed, used + load.cost + @reserve * milliwatt_hour)
+    }
+
+    used += load.cost - load.recovery
+  }
+
+  Int((needed + milliwatt_hour - 1) / milliwatt_hour)
 }
