@@ -2,18 +2,22 @@
 import cli
 import io
 import system
+import ./battery { Battery }
 import ./breakpoints { Precision }
-import ./energy { Truck, max_rate }
-import ./network
+import ./energy { Truck, max_charge, max_rate }
+import ./network { Network }
 import ./network_file { signature }
 import ./report
 import ./survey
 import ./terrain { max_sample_height }
+import ./trip { Step }
 
 // Compresses the heights of a road network, without making any road look cheaper to drive.
 type Command =
   | pack(roads: cli.FileOrDash, Pack)  // compress height samples, and report the change in energy
   | unpack(network: cli.FileOrDash)    // print a compact network as text
+  // tell whether the battery lasts a trip
+  | drive(network: cli.FileOrDash, trip: cli.FileOrDash, Drive)
 
 data Pack {
   out: cli.File,          // where to write the compact network
@@ -26,8 +30,18 @@ data Pack {
   where regen < climb, "--regen has to be less than --climb",
     step <= 2 * tolerance, "--step can't be more than twice --tolerance"
 
+data Drive {
+  battery: Charge,      // the battery's capacity, in Wh
+  charge: Charge,       // what it holds at the start, in Wh
+  reserve: Charge = 0,  // the least that it may fall to, in Wh
+}
+  where battery > 0, "--battery has to be more than 0",
+    charge <= battery, "--charge can't be more than --battery",
+    reserve <= battery, "--reserve can't be more than --battery"
+
 type Thousandths = Decimal(3)
 type Rate = Thousandths where 0 <= it.units <= max_rate, "has to be from 0 to 100000"
+type Charge = Thousandths where 0 <= it.units <= max_charge, "has to be from 0 to 100000000"
 type Margin = Thousandths where 1 <= it.units <= max_sample_height, "has to be from 0.001 to 100000"
 
 Command is cli.Cli
@@ -41,10 +55,15 @@ Pack is cli.Cli {
   step as "--step M"
 }
 
+Drive is cli.Cli {
+  battery as "--battery WH", charge as "--charge WH", reserve as "--reserve WH"
+}
+
 table Exit     | code: u8 {
   bad_input    | 1
   cannot_start | 2
   output_lost  | 3
+  trip_fails   | 4
 }
 
 type Failure { exit: Exit, message: Text }
@@ -174,18 +193,49 @@ fn read_survey(take reader: io.Reader) -> List<survey.Road> {
   parser.finish()
 }
 
-fn unpack(input: cli.FileOrDash) fails Failure {
-  file = io.reader_or_stdin(input.path()).read_all() catch e {
+// `purpose` is for the message, as in "can't unpack FILE".
+fn read_network(input: cli.FileOrDash, purpose: Str) -> Network fails Failure {
+  network_file.decode(read_all(input)) catch network_file.Damaged(e) {
+    fail Failure { exit: :bad_input, message: "can't {purpose} {input}: {e}" }
+  }
+}
+
+fn read_all(input: cli.FileOrDash) -> List<u8> fails Failure {
+  io.reader_or_stdin(input.path()).read_all() catch e {
     fail Failure { exit: :cannot_start, message: "{e}" }
   }
+}
 
-  compressed = network_file.decode(file) catch e {
-    fail Failure { exit: :bad_input, message: "can't unpack {input}: {e}" }
-  }
-
+fn unpack(input: cli.FileOrDash) fails Failure {
+  compressed = read_network(input, "unpack")
   io.with_stdout(print => report.write_listing(compressed, print)) catch e {
     fail Failure { exit: :output_lost, message: "{e}" }
   }
+}
+
+// Returns whether the trip passes.
+fn drive(network_input: cli.FileOrDash, trip_input: cli.FileOrDash, options: Drive) -> Bool
+    fails Failure {
+  if network_input.path() is none and trip_input.path() is none {
+    fail Failure { exit: :cannot_start, message: "NETWORK and TRIP can't both be standard input" }
+  }
+
+  compressed = read_network(network_input, "drive on")
+  steps = read_trip(trip_input, compressed)
+  battery = Battery { capacity: options.battery.units, reserve: options.reserve.units }
+  outcome = battery.judge(options.charge.units, trip.loads(steps, compressed))
+
+  io.with_stdout(print => report.write_trip(steps, outcome.levels, compressed, print)) catch e {
+    fail Failure { exit: :output_lost, message: "{e}" }
+  }
+
+  io.print_error(report.trip_summary(steps, outcome, compressed))
+  outcome.first_failure is none
+}
+
+fn read_trip(input: cli.FileOrDash, compressed: Network) -> List<Step> fails Failure {
+  text = read_all(input)
+  trip.read(text, compressed) catch e { fail Failure { exit: :bad_input, message: "{e}" } }
 }
 
 fn main() -> u8 {
@@ -194,6 +244,9 @@ fn main() -> u8 {
     match command {
       :pack(input, options) => pack(input, options)
       :unpack(input) => unpack(input)
+      :drive(network_input, trip_input, options) => {
+        if not drive(network_input, trip_input, options) { return Exit.trip_fails.code }
+      }
     }
   } catch failure {
     return io.report(failure.exit.code, "roadclimb: {system.unquoted_line(failure.message)}")

@@ -1,10 +1,12 @@
-// The text that the commands print: what compression did to each road's energy, and what a network
-// holds.
+// The text that the commands print: what compression did to each road's energy, what a network
+// holds, and how the battery fares on a trip.
 import parallel
+import ./battery { Level, Outcome }
 import ./energy { Truck, backward_energy, forward_energy, milliwatt_hour }
 import ./network { Network }
 import ./survey
 import ./terrain { Terrain }
+import ./trip { Step }
 
 // Energies are in nanowatt-hours.
 data Estimate { surveyed: i128, compressed: i128 }
@@ -184,6 +186,47 @@ fn add_road(edit text: Text, road: network.Road, network: Network) {
   text.push('\n')
 }
 
+// Writes a row of CSV for each step.
+pub fn write_trip<E>(steps: [Step], levels: [Level], network: Network, print: fn([u8]) fails E)
+    fails E {
+  require steps.size == levels.size
+
+  print("road,junction,distance_m,lowest_wh,charge_wh\n")
+  var distance = 0
+  for i, step in steps {
+    if step.action is :drive(leg) {
+      distance += network.roads[leg.road].profile.finish().distance
+    }
+
+    print("{road_name(step, network)},{network.junctions[step.junction].id},{metres(distance)},")
+    print("{charge_held(levels[i].lowest)},{charge_held(levels[i].charge)}\n")
+  }
+}
+
+pub fn trip_summary(steps: [Step], outcome: Outcome, network: Network) -> Text {
+  lowest = charge_held(outcome.levels[outcome.lowest_road].lowest)
+  var lines: List<Text> = [
+    "lowest charge: {lowest} Wh, on road {road_name(steps[outcome.lowest_road], network)}",
+    match outcome.needed {
+      some(needed) => "needs {thousandths(needed)} Wh at the start"
+      none => "no starting charge is enough"
+    },
+  ]
+
+  if outcome.first_failure is some(i) {
+    lines.push("below the reserve on road {road_name(steps[i], network)}, line {steps[i].line}")
+  }
+
+  lines.join("\n")
+}
+
+fn road_name(step: Step, network: Network) -> Text {
+  match step.action {
+    :drive(leg) => "{network.roads[leg.road].id}"
+    :charge(_) => "charge"
+  }
+}
+
 const items_per_piece = 1024
 
 // Writes the text for items 0 to count - 1 on all cores, and returns it in order.
@@ -203,6 +246,11 @@ fn watt_hours(nanowatt_hours: i128) -> Text {
   thousandths(-(-nanowatt_hours).floor_div(milliwatt_hour))
 }
 
+// Rounds down, for the same reason.
+fn charge_held(nanowatt_hours: i128) -> Text {
+  thousandths(nanowatt_hours.floor_div(milliwatt_hour))
+}
+
 fn thousandths(count: i128) -> Text {
   size = count.abs()
   "{if count < 0 { "-" } else { "" }}{size / 1000}.{Int(size % 1000).zero_pad(3)}"
@@ -215,4 +263,12 @@ test watt_hours {
   -1_999_999       => "-0.001"
   -999_999         => "0.000"
   i128.max_value() => "170141183460469231731687303715.885"
+}
+
+test charge_held {
+  999_999       => "0.000"
+  1_250_000_000 => "1.250"
+  -1            => "-0.001"
+  -1_000_000    => "-0.001"
+  -1_000_001    => "-0.002"
 }

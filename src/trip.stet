@@ -1,5 +1,7 @@
 // Reads a trip, and follows it through a network. Its first line is `start JUNCTION`, and each of
 // the rest is `road ID` or `charge WH`.
+import parallel
+import ./battery { Load }
 import ./energy { Charge, max_charge }
 import ./network { Network }
 import ./survey { Id }
@@ -102,4 +104,17 @@ fn take_road(network: Network, id: Id, here: Size) -> (Leg, Size) fails Problem 
   }
 
   fail :out_of_reach(id, network.junctions[here].id)
+}
+
+// Returns what each step asks of the battery, with the network's truck.
+pub fn loads(steps: [Step], network: Network) -> List<Load> {
+  // Each road is measured once, since a trip may repeat a long one any number of times.
+  terrains = parallel.map(network.roads, road => road.profile.terrain())
+  steps.map(step => match step.action {
+    :drive(leg) => {
+      forward = terrains[leg.road]
+      Load.of_road(network.truck, if leg.is_backward { forward.reversed() } else { forward })
+    }
+    :charge(added) => Load.of_stop(added)
+  })
 }
