@@ -1,5 +1,5 @@
 #!/usr/bin/env python3
-"""Packs and unpacks a grid of a million roads, with 51 samples each."""
+"""Packs and unpacks a grid of a million roads, with 51 samples each, and drives a million of them."""
 import math
 import os
 import subprocess
@@ -38,3 +38,15 @@ with open("report") as report, open("listing") as listing:
         assert (name, length, samples) == (str(road), "500.000", "51")
         assert float(forward_extra) >= 0 and float(backward_extra) >= 0
         assert (words[1], words[5], words[7]) == (name, forward, backward)
+
+# Along the grid's first row and back, again and again, filling up each time.
+LAPS = 708
+row_of_roads = [f"road {2 * junction + 1}\n" for junction in range(SIDE - 1)]
+trip = "start 0\n" + LAPS * "".join([*row_of_roads, *reversed(row_of_roads), "charge 100000000\n"])
+command = [program, "drive", "net", "-", "--battery", "100000000", "--charge", "100000000"]
+rows = subprocess.run(command, input=trip, text=True, capture_output=True, check=True).stdout.splitlines()[1:]
+
+lap = 2 * (SIDE - 1) + 1
+assert len(rows) == LAPS * lap
+assert rows[-1].startswith(f"charge,0,{LAPS * (lap - 1) * 500}.000,") and rows[-1].endswith(",100000000.000")
+assert all(row.split(",")[3:] == earlier.split(",")[3:] for earlier, row in zip(rows, rows[lap:]))

@@ -4,7 +4,9 @@
 It shares nothing with the program, and drives each road one leg at a time.
 """
 import bisect
+import collections
 import csv
+import itertools
 import math
 import os
 import random
@@ -129,6 +131,99 @@ def expected_summary(roads, heights, breakpoints, energies):
     return lines
 
 
+def round_down(watt_hours):
+    return Fraction(math.floor(watt_hours * 1000), 1000)
+
+
+def make_trip(rng, roads, capacity):
+    """Returns the start, and each step's road or "charge", its direction or amount, and where it ends."""
+    start = at = rng.choice([junction for _, junction, _ in road_ends(roads)])
+    steps = []
+    while all(road == "charge" for road, _, _ in steps) or rng.random() < 0.8:
+        if rng.random() < 0.3:
+            steps.append(("charge", draw(rng, 0, rng.choice([capacity / 4, 100_000_000])), at))
+        else:
+            road = rng.choice([road for road, junction, _ in road_ends(roads) if junction == at])
+            first, second, _ = roads[road]
+            order, at = (1, second) if at == first else (-1, first)
+            steps.append((road, order, at))
+    return start, steps
+
+
+def cost_and_recovery(truck, points, hills):
+    flat, climb, regen = truck
+    cost = energy((flat, climb, 0), points, hills)
+    return cost, cost - energy(truck, points, hills)
+
+
+def estimated_levels(truck, profiles, steps, capacity, charge):
+    """The ticket's rule for each step's lowest, and the charge after it."""
+    for road, how, _ in steps:
+        if road == "charge":
+            lowest, charge = charge, min(capacity, charge + how)
+        else:
+            points, hills = profiles[road]
+            cost, recovery = cost_and_recovery(truck, points[::how], hills)
+            lowest, charge = charge - cost, min(capacity, charge + recovery) - cost
+        yield lowest, charge
+
+
+def true_levels(truck, roads, steps, capacity, charge):
+    """The same two, for a truck that drives from each of the original samples to the next."""
+    for road, how, _ in steps:
+        lowest = charge
+        if road == "charge":
+            charge = min(capacity, charge + how)
+        else:
+            for leg in itertools.pairwise(roads[road][2][::how]):
+                charge = min(capacity, charge - energy(truck, leg))
+                lowest = min(lowest, charge)
+        yield lowest, charge
+
+
+def drive(text, capacity, charge, reserve):
+    flags = [f"--battery={decimal(capacity)}", f"--charge={decimal(charge)}", f"--reserve={decimal(reserve)}"]
+    command = [os.environ["PROGRAM"], "drive", "net", "-", *flags]
+    done = subprocess.run(command, input=text, text=True, capture_output=True)
+    return done.returncode, done.stdout.splitlines(), done.stderr.splitlines()
+
+
+def check_trip(rng, truck, roads, profiles):
+    """Returns how the trip turned out. The battery is sized to a few roads, so that it fills and empties."""
+    typical, _ = cost_and_recovery(truck, *profiles[rng.choice(list(roads))])
+    capacity = draw(rng, Fraction(1, 1000), min(round_up(8 * typical), 100_000_000))
+    charge, reserve = rng.choice([capacity, draw(rng, 0, capacity)]), rng.choice([0, draw(rng, 0, capacity / 4)])
+    start, steps = make_trip(rng, roads, capacity)
+    lines = [f"charge {decimal(how)}" if road == "charge" else f"road {road}" for road, how, _ in steps]
+    text = "\n".join([f"start {start}", *lines, ""])
+    code, rows, verdict = drive(text, capacity, charge, reserve)
+
+    estimates = list(estimated_levels(truck, profiles, steps, capacity, charge))
+    distances = itertools.accumulate(0 if road == "charge" else roads[road][2][-1][0] for road, _, _ in steps)
+    assert rows == ["road,junction,distance_m,lowest_wh,charge_wh"] + [
+        f"{road},{junction},{decimal(distance)},{decimal(round_down(lowest))},{decimal(round_down(after))}"
+        for (road, _, junction), distance, (lowest, after) in zip(steps, distances, estimates)
+    ]
+
+    lowests = [(estimates[i][0], i + 2, road) for i, (road, _, _) in enumerate(steps) if road != "charge"]
+    least, _, lowest_road = min(lowests)
+    failures = [f"below the reserve on road {road}, line {line}" for lowest, line, road in lowests if lowest < reserve]
+    assert verdict[0] == f"lowest charge: {decimal(round_down(least))} Wh, on road {lowest_road}"
+    assert (code, verdict[2:]) == (4 if failures else 0, failures[:1])
+
+    for row, (lowest, after) in zip(csv.DictReader(rows), true_levels(truck, roads, steps, capacity, charge)):
+        assert Fraction(row["lowest_wh"]) <= lowest and Fraction(row["charge_wh"]) <= after
+        assert code == 4 or row["road"] == "charge" or lowest >= reserve
+
+    if verdict[1] == "no starting charge is enough":
+        assert drive(text, capacity, capacity, reserve)[0] == 4
+        return "never passes"
+    needed = Fraction(verdict[1].removeprefix("needs ").removesuffix(" Wh at the start"))
+    assert drive(text, capacity, needed, reserve)[0] == 0
+    assert needed == 0 or drive(text, capacity, needed - Fraction(1, 1000), reserve)[0] == 4
+    return "needs more" if failures else "passes"
+
+
 def check_network(seed):
     rng = random.Random(seed)
     roughness = rng.choice([Fraction(1, 100), 1, 30, 100_000])
@@ -151,7 +246,7 @@ def check_network(seed):
     listed = [line.split() for line in listing if line.startswith("road ")]
     assert [int(words[1]) for words in listed] == sorted(roads)
 
-    heights, breakpoints, energies = {}, 0, []
+    heights, breakpoints, energies, profiles = {}, 0, [], {}
     for words, row in zip(listed, csv.DictReader(report), strict=True):
         start, finish, samples = roads[int(row["road"])]
         assert words[1:4] == [row["road"], str(start), str(finish)]
@@ -164,11 +259,15 @@ def check_network(seed):
         assert (int(row["samples"]), int(row["breakpoints"])) == (len(samples), len(points))
         assert (words[5], words[7]) == (row["forward_wh"], row["backward_wh"])
         breakpoints += len(points)
+        profiles[int(row["road"])] = points, sum(shares)
 
     check_junctions(step, roads, heights, listing)
     assert summary == expected_summary(roads, heights, breakpoints, energies)
+    return [check_trip(rng, truck, roads, profiles) for _ in range(5)]
 
 
+outcomes = collections.Counter()
 for seed in range(100):
     print("seed", seed, flush=True)
-    check_network(seed)
+    outcomes.update(check_network(seed))
+assert all(outcomes[kind] >= 25 for kind in ["passes", "needs more", "never passes"]), outcomes

@@ -105,3 +105,29 @@ rm code
 [ "$(cat code)" = 141 ]
 [ ! -s errors ]
 grep -q '^truck ' listing
+
+# drive's verdict comes after its rows, and lost rows matter more than a trip that fails.
+drive() { "$PROGRAM" drive --battery 1000 --charge 1000 "$@"; }
+printf 'start 10\nroad 1\n' > trip
+drive net trip > both 2>&1
+[ "$(sed -n 2p both)" = '1,11,200.000,737.500,737.500' ]
+[ "$(sed -n 3p both)" = 'lowest charge: 737.500 Wh, on road 1' ]
+code=0
+drive net trip --reserve 1000 > /dev/full 2> errors || code=$?
+[ "$code" = 3 ]
+
+# A road with very many breakpoints isn't measured again each time that it's driven.
+pack long_line -o bends --step 0.001 --tolerance 0.001 > report
+grep -q '^2,2000000.000,2000001,2000001,' report
+awk 'BEGIN { print "start 2"; for (i = 0; i < 1000000; i++) print "road 2" }' > laps
+code=0
+drive bends laps > report 2> errors || code=$?
+[ "$code" = 4 ]
+
+# Each pass costs 14,500,000 Wh and recovers 7,500,000, except the first, which starts full.
+[ "$(tail -n 1 report)" = '2,2,2000000000000.000,-7000014999000.000,-7000007499000.000' ]
+
+rm code
+{ drive bends laps 2> errors || echo $? > code; } | head -n 1 > report
+[ "$(cat code)" = 141 ]
+[ ! -s errors ]
