@@ -216,6 +216,35 @@ fn unpack(input: cli.FileOrDash) fails Failure {
 // Returns whether the trip passes.
 fn drive(network_input: cli.FileOrDash, trip_input: cli.FileOrDash, options: Drive) -> Bool
     fails Failure {
+  // The trip that was read is judged on the network that was read, with the battery that was given.
+  claim before Battery.judge(battery, start, loads) {
+    (battery.capacity, start, battery.reserve)
+        == (options.battery.units, options.charge.units, options.reserve.units)
+      and last read_network(_, _) returned compressed
+      and last read_trip(_, compressed) returned steps
+      and trip.are_loads_of(loads, steps, compressed)
+  }
+
+  // The rows, the summary and the answer all come from that one outcome.
+  claim Battery.judge.calls.size <= 1
+  claim before report.write_trip(steps, levels, compressed, _) {
+    read_trip(_, compressed) returned steps
+      and last Battery.judge(_, _, _) returned outcome
+      and levels == outcome.levels
+  }
+
+  claim before report.trip_summary(steps, outcome, compressed) {
+    read_trip(_, compressed) returned steps and Battery.judge(_, _, _) returned outcome
+  }
+
+  claim if succeeds {
+    report.write_trip returned _
+      and report.trip_summary called
+      and any Battery.judge(battery, start, loads) returned _ {
+        result == battery.passes(start, loads)
+      }
+  }
+
   if network_input.path() is none and trip_input.path() is none {
     fail Failure { exit: :cannot_start, message: "NETWORK and TRIP can't both be standard input" }
   }

@@ -2,9 +2,10 @@
 // the rest is `road ID` or `charge WH`.
 import parallel
 import ./battery { Load }
-import ./energy { Charge, max_charge }
+import ./energy { Charge, Truck, max_charge, milliwatt_hour, model_energy }
 import ./network { Network }
 import ./survey { Id }
+import ./terrain { Point, length_of, total_climb, total_descent }
 
 // `road` is a position in the network's list of roads.
 pub data Leg { road: Size, is_backward: Bool }
@@ -48,10 +49,33 @@ NoRoads is Shown {
   fn text(self) -> Text { "the trip has no roads" }
 }
 
+// Whether the step can be taken from the junction `here`, and ends where it says.
+spec fn leads_on(step: Step, here: Size, network: Network) -> Bool {
+  :drive(leg) = step.action else return step.junction == here
+  road = network.roads.get(leg.road) else return false
+  if road.from == here {
+    not leg.is_backward and step.junction == road.to
+  } else {
+    leg.is_backward and road.to == here and step.junction == road.from
+  }
+}
+
+// Whether each step begins where the one before it ended.
+spec fn is_connected(steps: [Step], network: Network) -> Bool {
+  every i in 1..steps.size { leads_on(steps[i], steps[i - 1].junction, network) }
+}
+
 // Each line is followed as it's read, so the first bad one is reported, whatever is wrong with it.
 pub fn read(text: [u8], network: Network) -> List<Step> fails survey.BadLine | BadStep | NoRoads {
+  claim if succeeds {
+    is_connected(result, network) and result.any(step => step.action is :drive(_))
+  }
+
   var steps = List<Step>(), at: Size? = none
   survey.each_line(text, (line, words) => {
+    invariant is_connected(steps, network)
+    invariant if steps.last() is some(last) { at == last.junction }
+
     {
       match (parse_instruction(words), at) {
         (:start(id), none) => at = find_junction(network, id)
@@ -106,8 +130,39 @@ fn take_road(network: Network, id: Id, here: Size) -> (Leg, Size) fails Problem 
   fail :out_of_reach(id, network.junctions[here].id)
 }
 
+// The energy model's two halves, for a drive over these points and these hills in one direction.
+pub spec fn cost_of(truck: Truck, points: [Point], hills: Int, is_backward: Bool) -> Int {
+  climb = if is_backward { total_descent(points) } else { total_climb(points) }
+  model_energy(truck, length_of(points), climb + hills, 0)
+}
+
+pub spec fn recovery_of(truck: Truck, points: [Point], hills: Int, is_backward: Bool) -> Int {
+  descent = if is_backward { total_climb(points) } else { total_descent(points) }
+  -model_energy(truck, 0, 0, descent + hills)
+}
+
+pub spec fn is_load_of(load: Load, step: Step, network: Network) -> Bool {
+  match step.action {
+    :charge(added) =>
+      not load.is_road and load.cost == 0 and load.recovery == added * milliwatt_hour
+    :drive(leg) => {
+      road = network.roads.get(leg.road) else return false
+      (points, hills) = (road.profile.points, road.profile.hidden.sum())
+      load.is_road
+        and load.cost == cost_of(network.truck, points, hills, leg.is_backward)
+        and load.recovery == recovery_of(network.truck, points, hills, leg.is_backward)
+    }
+  }
+}
+
+pub spec fn are_loads_of(loads: [Load], steps: [Step], network: Network) -> Bool {
+  loads.size == steps.size and every i, step in steps { is_load_of(loads[i], step, network) }
+}
+
 // Returns what each step asks of the battery, with the network's truck.
 pub fn loads(steps: [Step], network: Network) -> List<Load> {
+  claim are_loads_of(result, steps, network)
+
   // Each road is measured once, since a trip may repeat a long one any number of times.
   terrains = parallel.map(network.roads, road => road.profile.terrain())
   steps.map(step => match step.action {
