@@ -26,7 +26,7 @@ pub spec fn is_joined(road: Road, junctions: [Junction]) -> Bool {
 }
 
 // Whether `road` is a safe stand-in for `surveyed`. These are the spec's promises about each road.
-spec fn stands_for(
+pub spec fn stands_for(
   road: Road,
   surveyed: survey.Road,
   junctions: [Junction],
