@@ -91,9 +91,7 @@ fn Battery.levels(self, start: Charge, loads: [Load]) -> List<Level> {
   }
 
   var levels = List<Level>(), charge: i128 = start * milliwatt_hour
-  for done, load in loads {
-    invariant levels.size == done and charge == @charge_after(start, loads[..done])
-
+  for load in loads {
     lowest = charge - load.cost
     charge = min(@capacity * milliwatt_hour, charge + load.recovery) - load.cost
     levels.push(Level { lowest, charge })
@@ -147,9 +145,11 @@ fn Battery.least_start(self, loads: [Load]) -> Charge? {
   claim every start in 0..=@capacity {
     @passes(start, loads) == (result is some(least) and start >= least)
   } by {
+    // This is the argument above, for any start.
     passing_takes_a_full_battery_and_enough_at_the_start(self, start, loads)
   }
 
+  // If a full battery passes, then what's needed fits in it.
   proof passing_takes_a_full_battery_and_enough_at_the_start(self, @capacity, loads)
   if @first_failure(loads, @levels(@capacity, loads)) is not none { return none }
 

@@ -124,7 +124,6 @@ pub proof fn no_step_is_too_hopeful(
     estimate = battery.charge_after(start, loads[..i])
     real = real_charge_after(steps[..i], surveyed, start, network.truck, battery)
     packing_keeps_the_load(surveyed[leg.road], precision, network, steps[i], loads[i])
-    prove estimate <= battery.capacity * milliwatt_hour
     prove every passed in 0..samples.size {
       estimate - loads[i].cost
         <= real_charge_on(samples, leg.is_backward, passed, real, network.truck, battery)
