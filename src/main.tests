@@ -554,3 +554,50 @@ test "drive's options have to describe a battery" with scenarios {
       == refused(2, "NETWORK and TRIP can't both be standard input")
   })
 }
+
+test "a hill fails on a charge that covers its total, and needs less caution once it's split"
+    with scenarios {
+  with_tool(() => {
+    hill = "1 1 2 0:100 10000:700 20000:100\n2 1 3 0:100 10000:700\n3 3 2 0:700 10000:100\n"
+    expect run_command("pack - -o net {lorry}", input: hill).exit_code == 0
+    expect run_trip("start 1\nroad 1\n", "--battery 100000 --charge 50000").exit_code == 4
+
+    full = "--battery 100000 --charge 100000"
+    expect run_trip("start 1\nroad 1\n", full).stdout
+      .ends_with("\n1,2,20000.000,5000.000,5000.000\n")
+    expect run_trip("start 1\nroad 2\nroad 3\n", full).stdout
+      .ends_with("\n3,2,20000.000,5000.000,50000.000\n")
+  })
+}
+
+test "the most extreme road is driven exactly" with scenarios {
+  with_tool(() => {
+    // It hides 2 × 10^13 m of hills, so it costs 2 × 10^18 Wh and 4 × 10^8 Wh more for its length.
+    id = "9223372036854775807"
+    truck = "--flat 100000 --climb 100000 --regen 99999.999"
+    expect run_command(
+      "pack - -o net {truck}",
+      input: "{id} 0 0 0:-100000 4000000:100000\n",
+    ).exit_code == 0
+    expect run_trip("start 0\nroad {id}\nroad {id}\n", "--battery 100000000 --charge 0")
+      == trip_report(
+        4,
+        [
+          "{id},0,4000000.000,-2000000000400000000.000,-2000000000300000000.000",
+          "{id},0,8000000.000,-4000000000700000000.000,-2000000020700000000.000",
+        ],
+        [
+          "lowest charge: -4000000000700000000.000 Wh, on road {id}",
+          "no starting charge is enough",
+          "below the reserve on road {id}, line 2",
+        ],
+      )
+  })
+}
+
+test "an old network with no roads has nowhere to start" with scenarios {
+  with_tool(() => {
+    write_file("net", codec.from_hex(empty_network) else panic("it's hex"))
+    expect run_trip("start 1\nroad 1\n") == refused(1, "line 1: the network has no junction 1")
+  })
+}
