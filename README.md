@@ -3,7 +3,7 @@
 Compresses the heights of a road network for an electric truck's range estimate. Smoothing away small
 hills would make that estimate too hopeful, so each road keeps a few breakpoints and a record of the
 climbing hidden between them. Roads share one rounded height at each junction, and keep their exact
-lengths.
+lengths. From that network, it also tells whether a truck's battery lasts a trip.
 
 Compression never lowers the estimate for a whole road, or for a route from junction to junction. **An
 estimate for part of a road can be too low,** since the file doesn't say where a hill lies between two
@@ -48,9 +48,32 @@ older network, but won't write over a file that holds anything else.
     road 2 11 12 forward 2160.000 backward -320.000 0.000:100.500 300.000:112.300 ~0.200 600.000:112.900
     road 3 12 10 forward 237.500 backward 2817.500 0.000:112.900 ~0.100 1200.000:100.000
 
-Both commands read standard input for `-`. They exit with 1 for bad input, 2 for a wrong option or a
-file that can't be read, and 3 if the output can't be written. If the output's reader stops early, as
-`head` does, they end quietly with 141.
+`drive` follows a trip through the network, with a battery of the size and charge that you give it.
+
+    cat > tmp/trip.txt <<'END'
+    start 10
+    road 1
+    road 2
+    charge 500
+    road 2  # back down
+    END
+
+    tmp/roadclimb drive tmp/roads.rcp tmp/trip.txt --battery 5000 --charge 3000 --reserve 500
+
+It prints a row for each road and stop, and then its verdict on standard error. This trip fails.
+
+    road,junction,distance_m,lowest_wh,charge_wh
+    1,11,500.250,2287.250,2377.250
+    2,12,1100.250,202.250,217.250
+    charge,12,1100.250,217.250,717.250
+    2,11,1700.250,92.250,1037.250
+    lowest charge: 92.250 Wh, on road 2
+    needs 3407.750 Wh at the start
+    below the reserve on road 2, line 3
+
+Each command reads standard input for `-`, though `drive` can't for both of its inputs. They exit with 1
+for bad input, 2 for a wrong option or a file that can't be read, 3 if the output can't be written, and 4
+for a trip that fails. If the output's reader stops early, as `head` does, they end quietly with 141.
 
 ## Input
 Each line is a road: its id, the ids of the junctions at its two ends, and its samples. Ids are whole
@@ -81,6 +104,39 @@ format is described at the top of src/network_file.stet and src/columns.stet.
 On four cores, a made-up grid of a million roads with 57 million samples (636 MB) packs to 7.9 MB in
 about 2 seconds and 870 MB of memory. With the truck above, its total estimate rises by 0.8%.
 
+## Trips
+A trip has one line `start JUNCTION`, and then `road ID` and `charge WH` lines in any order, with at least
+one road. A road is driven forward if the truck is at its first junction, and otherwise backward from its
+second. A `charge` line adds that much, stopping at the capacity. Comments, spacing and line endings are
+as in a survey. A bad trip is refused by its first bad line, and no rows are printed. **A trip that's cut
+exactly after a line ending, with a road before it, isn't noticed,** and the shorter trip may pass.
+
+| Option | Meaning |
+|-|-|
+| `--battery WH` | The battery's capacity, which has to be more than 0 |
+| `--charge WH` | What it holds at the start, up to the capacity |
+| `--reserve WH` | The least that it may fall to on a road, up to the capacity. The default is 0 |
+
+These and a stop's WH are from 0 to 100,000,000, with up to three decimals.
+
+A road's cost is its flat energy and that of all its climbing, and its recovery is the regen from all its
+descent. Both use the network's truck, and include hidden climbing. The file can't settle their order
+within a road, so `drive` assumes the worst:
+
+    lowest = charge before − cost
+    charge after = min(capacity, charge before + recovery) − cost
+
+A trip passes if no road's lowest is below the reserve. A stop's lowest is the charge before it, and isn't
+judged. Every row is printed either way, so charges may be negative, and they're rounded down. `needs` is
+the least `--charge` with which the trip passes. If there's none, it says `no starting charge is enough`.
+
+**The estimate is more cautious on long roads,** which a survey can split at extra junctions. With the
+truck above and a full battery of 100,000 Wh, `0:100 10000:700 20000:100` leaves 5,000 Wh. As two roads
+that meet at the crest, it leaves 50,000 Wh.
+
+A trip of a million lines on a network of a million roads takes about a second and 270 MB. The whole trip
+is held in memory, at about 140 bytes a line.
+
 ## How sure it is
 **Proved of the compressed network,** for any samples within the limits and any truck:
 - Compression finishes, with no crash or overflow, short of running out of memory.
@@ -94,8 +150,22 @@ about 2 seconds and 870 MB of memory. With the truck above, its total estimate r
   as much as it climbs.
 - A junction is between the lowest and the highest of its roads' end samples, to within half a step.
 
+**Proved of a trip,** of any length and with any battery:
+- No charge that's worked out is higher than a truck would have there by driving over the original
+  samples, and no road's lowest is higher than it would have at any of that road's samples. So on a trip
+  that passes, it's never below the reserve while it's on a road.
+- The trip passes with the charge that's needed, or with more, and fails with any less. If none is said to
+  be enough, then it fails with every charge up to the capacity.
+- The lowests, the charges, the lowest road, the first that fails and whether the trip passes follow the
+  rules above, for the network's truck and the options that were given.
+- Each step starts where the one before it ended, and a road is driven from that end. No file is changed.
+
+That the steps are the ones that the trip's text names, from its `start`, is only tested, and so is what's
+refused. So are the distances, rounding and printing the rows and the verdict, the exit code, and the
+absence of a crash in `drive`.
+
 **Proved of the rest:**
-- No whole line of input can crash the parser, and every road that it accepts is within the limits.
+- No whole line of a survey can crash the parser, and every road that it accepts is within the limits.
   That it accepts good lines, and reads the right numbers from them, is only tested.
 - Input of any size is packed only if it ends with a line ending, assuming that a file doesn't change
   while it's read. No network without a road is saved. How such input is reported, with no crash, is
@@ -122,5 +192,6 @@ other way to crash. That this check passes is only tested, on surveys up to the 
 - Splitting the input into lines, reading the options, the exit codes, the summary's counts, and what
   `unpack` prints.
 
-test/model.py checks the rows, the summary and the listing against its own exact fractions, and
-test/large.py runs a million roads. test/outputs.py checks that the file and the report never mix.
+test/model.py checks the rows, the summary, the listing and trips against its own exact fractions, and
+drives those trips over the samples too. test/large.py runs a million roads, and a trip of as many.
+test/outputs.py checks that the file and the report never mix.
