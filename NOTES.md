@@ -1,9 +1,12 @@
 # Notes
 
 ## Open questions about the spec
-- Should a trip pass if it starts below the reserve, and charges before its first road? It does for now,
-  since the ticket judges only the roads' lowests, and the charge that it needs can then be less than the
-  reserve. Such a truck is below the reserve until it has charged, but never while it's on a road.
+- What should `drive` do for a truck whose regen ÷ climb is higher than the network's? The plain formula
+  would break rule 9, since hidden climbing only makes up for a moved junction at the network's own ratio.
+  Packed with rates of 1000, 125 and 75, `0:100.06 1000:100.04` would take 995 Wh with `--regen 100`, and
+  its samples take 998 Wh. The file doesn't say how far a junction moved. So for now that truck is driven,
+  but recovers only what a road's totals make certain, which can be much less than packing again would
+  give it. The alternatives are to refuse such a truck, or to change the format so that it records the moves.
 
 ## Rules that must always hold
 1. Roads that meet at a junction have exactly one height there, so every closed loop returns to the
@@ -18,10 +21,11 @@
 8. A survey that's cut anywhere but just after a line ending never replaces a network, and neither does
    one with no roads.
 9. No charge that `drive` prints is higher than the truck would have there by driving over the original
-   samples with the same battery. So a trip that passes never goes below the reserve, even partway along
-   a road.
+   samples with the same battery, whatever rates it's given. So a trip that passes never goes below the
+   reserve, even partway along a road.
 10. With the starting charge that's reported as needed, the trip passes. With 0.001 Wh less, it doesn't.
-11. `drive` changes no file.
+11. `drive` changes no file, so the rates that it's given last for one run.
+12. Giving `drive` the network's own rates is the same as giving it none.
 
 ## Other rules that a user would notice
 - The energy model has just README.md's three rates. A truck that recovers all that it spends on a climb
@@ -52,9 +56,12 @@
 - `pack` replaces its output file all at once, before it reports. It only replaces a file that's empty
   or begins as a network does, and otherwise exits with 2. It does the same if `--out` is the file or
   pipe that the report or the summary goes to.
+- The reserve is for roads only. A trip that starts below it, and charges before its first road, can pass,
+  and the charge that it needs may be less than the reserve.
 - A trip's lowest road is chosen before rounding, so an earlier road may print the same lowest.
 - A trip follows a survey's rules for a byte order mark, a lone CR and an unended last line, and for how
   numbers are written. So `charge 1.5000` is accepted, and `charge 1e3`, `charge +5` and `charge .5` aren't.
 - A trip with no `start` line is refused at its first `road` or `charge` line, or else as having no roads.
-- `drive` reads the network before it opens the trip. So a damaged network exits with 1 even if the trip
-  can't be read.
+- `drive` checks its options, then reads the network, then checks the truck against any rate that it takes
+  from there, and only then opens the trip. So a damaged network exits with 1 even if the trip can't be
+  read, but with 2 if `--regen` and `--climb` are both given and regen isn't less.
