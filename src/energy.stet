@@ -52,6 +52,27 @@ pub fn Truck.energy(self, drive: Terrain) -> i128 {
   i128(@flat) * drive.length + 1000 * slopes
 }
 
+// Returns what this truck can count on recovering from a compressed road, in nanowatt-hours.
+//
+// A moved junction can give a road descent that it doesn't have, and the hidden climbing only pays
+// for that at `packed_for`'s ratio of regen to climb. For a truck with a higher ratio, all that's
+// known is that the real slopes take `packed_for` no more than these do. If they use energy, that
+// at worst all goes on climbing, and if they give some, it at worst all comes from descending.
+pub fn Truck.sure_recovery(self, drive: Terrain, packed_for: Truck) -> i128 {
+  if @regen * packed_for.climb <= packed_for.regen * @climb {
+    return 1000 * i128(@regen) * drive.descent
+  }
+
+  slopes = packed_for.energy(Terrain { ..drive, length: 0 })
+  least_gain = if slopes >= 0 {
+    (-slopes * @climb).floor_div(packed_for.climb)
+  } else {
+    (-slopes * @regen).floor_div(packed_for.regen)
+  }
+
+  1000 * i128(@climb) * drive.climb + least_gain
+}
+
 // Returns the fewest steps of hidden climbing that make `coded` cost as much as `surveyed`, both
 // ways.
 //

@@ -26,3 +26,37 @@ test "a road that already costs enough gets none" {
   expect truck.hidden_steps_needed(kilometre(500, 300), kilometre(500, 300), 100) == 0
   expect truck.hidden_steps_needed(kilometre(600, 400), kilometre(500, 300), 100) == 0
 }
+
+test "a truck with no higher a ratio of regen to climb recovers from all of a descent" {
+  (climb, regen) = each((125, 75), (250, 150), (125, 0), (200, 100))
+  other = Truck { flat: 0, climb: 1000 * climb, regen: 1000 * regen }
+  expect other.sure_recovery(kilometre(40_000, 30_000), truck) == 30 * regen * watt_hour
+}
+
+// This one recovers 80% of what it spends on a climb, and `truck` recovers 60%.
+const thrifty = Truck { flat: 0, climb: 100_000, regen: 80_000 }
+
+test "a higher ratio only counts for descent that the road's climbing can't be paying for" {
+  // 30 m of climbing pays for 50 m of descent, from which 60 Wh a metre is certain.
+  expect thrifty.sure_recovery(kilometre(30_000, 20_000), truck) == 20 * 60 * watt_hour
+  expect thrifty.sure_recovery(kilometre(30_000, 50_000), truck) == 50 * 60 * watt_hour
+  expect thrifty.sure_recovery(kilometre(30_000, 70_000), truck) == (50 * 60 + 20 * 80) * watt_hour
+  expect thrifty.sure_recovery(kilometre(0, 70_000), truck) == 70 * 80 * watt_hour
+}
+
+test "no descent is certain on a road that was packed with no regen" {
+  expect thrifty.sure_recovery(kilometre(each(0, 30_000), 70_000), Truck { ..truck, regen: 0 }) == 0
+}
+
+test "what's certain is rounded down, and fits at the limits of every number" {
+  packed_for = Truck { flat: 0, climb: 7, regen: 3 }
+  other = Truck { flat: 0, climb: 2, regen: 1 }
+  expect other.sure_recovery(kilometre(1, 1), packed_for) == 857
+  expect other.sure_recovery(kilometre(1, 3), packed_for) == 2666
+
+  most = Int.max_value()
+  best = Truck { flat: max_rate, climb: max_rate, regen: max_rate - 1 }
+  next_best = Truck { ..best, regen: max_rate - 2 }
+  expect best.sure_recovery(kilometre(most, 0), next_best) == 0
+  expect best.sure_recovery(kilometre(0, most), next_best) == 1000 * i128(best.regen) * most
+}
