@@ -14,10 +14,10 @@ pub type Energy = i128 where it >= 0
 // What a road or a stop takes from the battery, and what it offers back.
 pub data Load { cost: Energy, recovery: Energy, is_road: Bool }
 
-pub fn Load.of_road(truck: Truck, drive: Terrain) -> Load {
+pub fn Load.of_road(truck: Truck, drive: Terrain, packed_for: Truck) -> Load {
   Load {
     cost: i128(truck.flat) * drive.length + 1000 * i128(truck.climb) * drive.climb,
-    recovery: 1000 * i128(truck.regen) * drive.descent,
+    recovery: truck.sure_recovery(drive, packed_for),
     is_road: true,
   }
 }

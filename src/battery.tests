@@ -11,7 +11,7 @@ const battery = Battery { capacity: 100, reserve: 10 }
 test "a hill costs all that it takes to climb, and its descent is recovered separately" {
   truck = Truck { flat: 1_000_000, climb: 125_000, regen: 75_000 }
   hill = Terrain { length: 20_000_000, climb: 600_000, descent: 400_000 }
-  expect Load.of_road(truck, hill) == road(95_000_000, 30_000_000)
+  expect Load.of_road(truck, hill, truck) == road(95_000_000, 30_000_000)
 }
 
 test "a battery can run out before a crest, and be well above the reserve after it" {

@@ -88,7 +88,8 @@ pub proof fn no_step_is_too_hopeful(
   start: Int,
   i: Int,
 ) {
-  require was_packed_from(network, surveyed, precision), are_loads_of(loads, steps, network)
+  require was_packed_from(network, surveyed, precision),
+    are_loads_of(loads, steps, network, network.truck)
   require start <= battery.capacity, 0 <= i < steps.size
   claim battery.charge_after(start, loads[..i + 1])
     <= real_charge_after(steps[..i + 1], surveyed, start, network.truck, battery)
@@ -154,7 +155,7 @@ proof fn packing_keeps_the_load(
   step: Step,
   load: Load,
 ) {
-  require is_load_of(load, step, network)
+  require is_load_of(load, step, network, network.truck)
   require step.action is :drive(leg)
     and stands_for(network.roads[leg.road], surveyed, network.junctions, precision, network.truck)
   claim if step.action is :drive(leg) {

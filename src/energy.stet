@@ -52,6 +52,21 @@ pub fn Truck.energy(self, drive: Terrain) -> i128 {
   i128(@flat) * drive.length + 1000 * slopes
 }
 
+// Whether `truck` gets back more of what it spends on a climb than `other` does.
+pub spec fn has_higher_ratio(truck: Truck, other: Truck) -> Bool {
+  truck.regen * other.climb > other.regen * truck.climb
+}
+
+// The most that a compressed road's slopes can really take from a truck with a higher ratio.
+pub spec fn worst_slope_energy(truck: Truck, climb: Int, descent: Int, packed_for: Truck) -> Int {
+  slopes = model_energy(packed_for, 0, climb, descent)
+  if slopes < 0 and packed_for.regen > 0 {
+    (slopes * truck.regen).ceil_div(packed_for.regen)
+  } else {
+    (slopes * truck.climb).ceil_div(packed_for.climb)
+  }
+}
+
 // Returns what this truck can count on recovering from a compressed road, in nanowatt-hours.
 //
 // A moved junction can give a road descent that it doesn't have, and the hidden climbing only pays

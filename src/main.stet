@@ -34,10 +34,15 @@ data Drive {
   battery: Charge,      // the battery's capacity, in Wh
   charge: Charge,       // what it holds at the start, in Wh
   reserve: Charge = 0,  // the least that it may fall to, in Wh
+  flat: Rate?,          // Wh used for each kilometre on the level (the network's by default)
+  climb: Rate?,         // Wh used for each metre climbed (the network's by default)
+  regen: Rate?,         // Wh recovered for each metre descended (the network's by default)
 }
   where battery > 0, "--battery has to be more than 0",
     charge <= battery, "--charge can't be more than --battery",
-    reserve <= battery, "--reserve can't be more than --battery"
+    reserve <= battery, "--reserve can't be more than --battery",
+    not (regen is some(gained) and climb is some(spent) and gained >= spent),
+    "--regen has to be less than --climb"
 
 type Thousandths = Decimal(3)
 type Rate = Thousandths where 0 <= it.units <= max_rate, "has to be from 0 to 100000"
@@ -56,7 +61,12 @@ Pack is cli.Cli {
 }
 
 Drive is cli.Cli {
-  battery as "--battery WH", charge as "--charge WH", reserve as "--reserve WH"
+  battery as "--battery WH",
+  charge as "--charge WH",
+  reserve as "--reserve WH",
+  flat as "--flat WH",
+  climb as "--climb WH",
+  regen as "--regen WH"
 }
 
 table Exit     | code: u8 {
@@ -216,13 +226,15 @@ fn unpack(input: cli.FileOrDash) fails Failure {
 // Returns whether the trip passes.
 fn drive(network_input: cli.FileOrDash, trip_input: cli.FileOrDash, options: Drive) -> Bool
     fails Failure {
-  // The trip that was read is judged on the network that was read, with the battery that was given.
+  // The trip that was read is judged on the network that was read, with the battery and the rates
+  // that were given.
   claim before Battery.judge(battery, start, loads) {
     (battery.capacity, start, battery.reserve)
         == (options.battery.units, options.charge.units, options.reserve.units)
       and last read_network(_, _) returned compressed
       and last read_trip(_, compressed) returned steps
-      and trip.are_loads_of(loads, steps, compressed)
+      and last choose_truck(options, compressed.truck) returned truck
+      and trip.are_loads_of(loads, steps, compressed, truck)
   }
 
   // The rows, the summary and the answer all come from that one outcome.
@@ -250,9 +262,10 @@ fn drive(network_input: cli.FileOrDash, trip_input: cli.FileOrDash, options: Dri
   }
 
   compressed = read_network(network_input, "drive on")
+  truck = choose_truck(options, compressed.truck)
   steps = read_trip(trip_input, compressed)
   battery = Battery { capacity: options.battery.units, reserve: options.reserve.units }
-  outcome = battery.judge(options.charge.units, trip.loads(steps, compressed))
+  outcome = battery.judge(options.charge.units, trip.loads(steps, compressed, truck))
 
   io.with_stdout(print => report.write_trip(steps, outcome.levels, compressed, print)) catch e {
     fail Failure { exit: :output_lost, message: "{e}" }
@@ -260,6 +273,22 @@ fn drive(network_input: cli.FileOrDash, trip_input: cli.FileOrDash, options: Dri
 
   io.print_error(report.trip_summary(steps, outcome, compressed))
   outcome.first_failure is none
+}
+
+// A rate that's left out keeps the network's own value.
+fn choose_truck(options: Drive, packed_for: Truck) -> Truck fails Failure {
+  flat = options.flat?.units else packed_for.flat
+  climb = options.climb?.units else packed_for.climb
+  regen = options.regen?.units else packed_for.regen
+  if regen >= climb {
+    rates = "{report.thousandths(regen)} and {report.thousandths(climb)}"
+    fail Failure {
+      exit: :cannot_start,
+      message: "--regen has to be less than --climb, but on this network they're {rates}",
+    }
+  }
+
+  Truck { flat, climb, regen }
 }
 
 fn read_trip(input: cli.FileOrDash, compressed: Network) -> List<Step> fails Failure {

@@ -601,3 +601,162 @@ test "an old network with no roads has nowhere to start" with scenarios {
     expect run_trip("start 1\nroad 1\n") == refused(1, "line 1: the network has no junction 1")
   })
 }
+
+const hill_to_yard = "start 10\nroad 1\nroad 2\nroad 3\n"
+
+test "a rate that's left out keeps the network's value" with scenarios {
+  with_network(() => {
+    expect run_trip(hill_to_yard, "--battery 100000 --charge 20000 --flat 1500") == trip_report(
+      0,
+      [
+        "1,11,2000.000,12000.000,14250.000", "2,12,5000.000,9750.000,17250.000",
+        "3,12,5200.001,16887.498,16924.998",
+      ],
+      ["lowest charge: 9750.000 Wh, on road 2", "needs 10250.000 Wh at the start"],
+    )
+
+    expect run_trip(hill_to_yard, "--battery 100000 --charge 11500 --reserve 500 --regen 0")
+      == trip_report(
+        4,
+        [
+          "1,11,2000.000,4100.000,4100.000", "2,12,5000.000,500.000,500.000",
+          "3,12,5200.001,197.498,197.498",
+        ],
+        [
+          "lowest charge: 197.498 Wh, on road 3",
+          "needs 11802.502 Wh at the start",
+          "below the reserve on road 3, line 4",
+        ],
+      )
+  })
+}
+
+test "a trip is worked out for a heavier truck, or a lighter one" with scenarios {
+  with_network(() => {
+    heavy = "--flat 1600 --climb 200 --regen 120"
+    expect run_trip(hill_to_yard, "--battery 100000 --charge 12000 {heavy}") == trip_report(
+      4,
+      [
+        "1,11,2000.000,800.000,4400.000", "2,12,5000.000,-400.000,11600.000",
+        "3,12,5200.001,11179.998,11239.998",
+      ],
+      [
+        "lowest charge: -400.000 Wh, on road 2",
+        "needs 12400.000 Wh at the start",
+        "below the reserve on road 2, line 3",
+      ],
+    )
+
+    light = "--flat 900.5 --climb 80.25 --regen 40.125"
+    text = "start 12\nroad 2\ncharge 5000\nroad 1\nroad 1\n"
+    expect run_trip(text, "--battery 15000 --charge 15000 --reserve 1000 {light}") == trip_report(
+      0,
+      [
+        "2,11,3000.000,4273.500,4273.500", "charge,11,3000.000,4273.500,9273.500",
+        "1,10,5000.000,5065.000,6670.000", "1,11,7000.000,1659.000,2862.750",
+      ],
+      ["lowest charge: 1659.000 Wh, on road 1", "needs 14341.000 Wh at the start"],
+    )
+  })
+}
+
+test "the network's own rates change nothing, and others last for one run" with scenarios {
+  with_network(() => {
+    (file, before) = (read_file_bytes("net"), run_trip(hill_to_yard))
+    options = "--battery 100000 --charge 20000"
+    expect run_trip(hill_to_yard, "{options} --flat 1 --climb 3 --regen 2") != before
+    expect read_file_bytes("net") == file and run_trip(hill_to_yard) == before
+
+    own = each("--flat 1200 --climb 125 --regen 75", "--flat=1.2e3", "--climb +125", "--regen 75.0")
+    expect run_trip(hill_to_yard, "{options} {own}") == before
+  })
+}
+
+test "a wrong rate is reported before anything about the trip" with scenarios {
+  with_network(() => {
+    write_file("bad", "start 10\nroad 9\n")
+    write_file("good", hill_to_yard)
+    command = "drive net {each("good", "bad", "gone")} --battery 100000 --charge 20000"
+    for rate in ["--flat", "--climb", "--regen"] {
+      for value in ["100000.001", "-0.001"] {
+        expect run_command("{command} {rate} {value}")
+          == refused(2, "{rate}: has to be from 0 to 100000 (see --help)")
+      }
+    }
+
+    rule = "--regen has to be less than --climb"
+    expect run_command("{command} --climb 5 --regen 5") == refused(2, "{rule} (see --help)")
+    expect run_command("{command} --regen 125")
+      == refused(2, "{rule}, but on this network they're 125.000 and 125.000")
+    expect run_command("{command} --climb 74.999")
+      == refused(2, "{rule}, but on this network they're 75.000 and 74.999")
+  })
+}
+
+test "a rate is only compared with one that the truck really has" with scenarios {
+  with_network(() => {
+    rates = each(
+      "--regen 124.999",
+      "--climb 75.001",
+      "--climb 0.001 --regen 0",
+      "--flat 100000 --climb 100000 --regen 99999.999",
+    )
+
+    expect run_trip(hill_to_yard, "--battery 1e8 --charge 1e8 {rates}").exit_code == 0
+  })
+}
+
+test "the charge that's needed may be less than the reserve" with scenarios {
+  with_network(() => {
+    text = "start 10\ncharge 9000\nroad 1\n"
+    expect run_trip(text, "--battery 20000 --charge 500 --reserve 2000") == trip_report(
+      0,
+      ["charge,10,0.000,500.000,9500.000", "1,11,2000.000,2100.000,4350.000"],
+      ["lowest charge: 2100.000 Wh, on road 1", "needs 400.000 Wh at the start"],
+    )
+  })
+}
+
+test "better regen gets nothing from a descent that rounding made up" with scenarios {
+  with_tool(() => {
+    // It's stored as a fall of 0.1 m with 0.2 m of hills. With either truck, the plain formula
+    // would leave more than the samples do: 1005 Wh for 1002, and 1002.5 Wh for 1001.5.
+    expect run_command("pack - -o net {lorry}", input: "1 1 2 0:100.06 1000:100.04\n").exit_code
+      == 0
+    expect run_trip("start 1\nroad 1\n", "--battery 5000 --charge 2000 --regen 100").stdout
+      .ends_with("\n1,2,1000.000,975.000,997.500\n")
+    expect run_trip("start 1\nroad 1\n", "--battery 5000 --charge 2000 --climb 100").stdout
+      .ends_with("\n1,2,1000.000,980.000,998.000\n")
+  })
+}
+
+test "a hill that looks real in the file may be level ground, so better regen can't count on it"
+    with scenarios {
+  with_tool(() => {
+    // Roads 2 and 3 decide the junctions. In the second survey, road 1 is 60 m above one of them
+    // and 100 m above the other, and takes all of its flat 2000 Wh, whatever the regen.
+    others = "2 1 2 0:40 9:0\n3 1 2 0:40 9:0\n"
+    for (name, road) in [("hill", "0:40 1000:100 2000:0"), ("level", "0:100 1000:100 2000:100")] {
+      expect run_command("pack - -o {name} {lorry}", input: "1 1 2 {road}\n{others}").exit_code == 0
+    }
+
+    expect read_file_bytes("hill") == read_file_bytes("level")
+    command = "drive hill - --battery 50000 --charge 10000 --regen 120"
+    expect run_command(command, input: "start 1\nroad 1\n").stdout
+      .ends_with("\n1,2,2000.000,500.000,8000.000\n")
+  })
+}
+
+test "better regen counts in full on a road that only descends" with scenarios {
+  with_network(() => {
+    expect run_trip("start 11\nroad 2\n", "--battery 100000 --charge 20000 --regen 100").stdout
+      .ends_with("\n2,12,3000.000,16400.000,26400.000\n")
+  })
+}
+
+test "drive's help lists the rates" with scenarios {
+  with_tool(() => {
+    expect run_command("drive --help").stdout
+      .contains("  {each("--flat", "--climb", "--regen")} WH ")
+  })
+}

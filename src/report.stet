@@ -251,7 +251,7 @@ fn charge_held(nanowatt_hours: i128) -> Text {
   thousandths(nanowatt_hours.floor_div(milliwatt_hour))
 }
 
-fn thousandths(count: i128) -> Text {
+pub fn thousandths(count: i128) -> Text {
   size = count.abs()
   "{if count < 0 { "-" } else { "" }}{size / 1000}.{Int(size % 1000).zero_pad(3)}"
 }

@@ -2,7 +2,9 @@
 // the rest is `road ID` or `charge WH`.
 import parallel
 import ./battery { Load }
-import ./energy { Charge, Truck, max_charge, milliwatt_hour, model_energy }
+import ./energy {
+  Charge, Truck, has_higher_ratio, max_charge, milliwatt_hour, model_energy, worst_slope_energy,
+}
 import ./network { Network }
 import ./survey { Id }
 import ./terrain { Point, length_of, total_climb, total_descent }
@@ -141,7 +143,24 @@ pub spec fn recovery_of(truck: Truck, points: [Point], hills: Int, is_backward: 
   -model_energy(truck, 0, 0, descent + hills)
 }
 
-pub spec fn is_load_of(load: Load, step: Step, network: Network) -> Bool {
+// The same recovery, or the part of it that's certain, on a road that was packed for another truck.
+spec fn sure_recovery_of(
+  truck: Truck,
+  points: [Point],
+  hills: Int,
+  is_backward: Bool,
+  packed_for: Truck,
+) -> Int {
+  if not has_higher_ratio(truck, packed_for) {
+    return recovery_of(truck, points, hills, is_backward)
+  }
+
+  (up, down) = (total_climb(points) + hills, total_descent(points) + hills)
+  (climb, descent) = if is_backward { (down, up) } else { (up, down) }
+  model_energy(truck, 0, climb, 0) - worst_slope_energy(truck, climb, descent, packed_for)
+}
+
+pub spec fn is_load_of(load: Load, step: Step, network: Network, truck: Truck) -> Bool {
   match step.action {
     :charge(added) =>
       not load.is_road and load.cost == 0 and load.recovery == added * milliwatt_hour
@@ -149,26 +168,26 @@ pub spec fn is_load_of(load: Load, step: Step, network: Network) -> Bool {
       road = network.roads.get(leg.road) else return false
       (points, hills) = (road.profile.points, road.profile.hidden.sum())
       load.is_road
-        and load.cost == cost_of(network.truck, points, hills, leg.is_backward)
-        and load.recovery == recovery_of(network.truck, points, hills, leg.is_backward)
+        and load.cost == cost_of(truck, points, hills, leg.is_backward)
+        and load.recovery == sure_recovery_of(truck, points, hills, leg.is_backward, network.truck)
     }
   }
 }
 
-pub spec fn are_loads_of(loads: [Load], steps: [Step], network: Network) -> Bool {
-  loads.size == steps.size and every i, step in steps { is_load_of(loads[i], step, network) }
+pub spec fn are_loads_of(loads: [Load], steps: [Step], network: Network, truck: Truck) -> Bool {
+  loads.size == steps.size and every i, step in steps { is_load_of(loads[i], step, network, truck) }
 }
 
-// Returns what each step asks of the battery, with the network's truck.
-pub fn loads(steps: [Step], network: Network) -> List<Load> {
-  claim are_loads_of(result, steps, network)
+// Returns what each step asks of this truck's battery.
+pub fn loads(steps: [Step], network: Network, truck: Truck) -> List<Load> {
+  claim are_loads_of(result, steps, network, truck)
 
   // Each road is measured once, since a trip may repeat a long one any number of times.
   terrains = parallel.map(network.roads, road => road.profile.terrain())
   steps.map(step => match step.action {
     :drive(leg) => {
       forward = terrains[leg.road]
-      Load.of_road(network.truck, if leg.is_backward { forward.reversed() } else { forward })
+      Load.of_road(truck, if leg.is_backward { forward.reversed() } else { forward }, network.truck)
     }
     :charge(added) => Load.of_stop(added)
   })
