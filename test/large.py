@@ -50,3 +50,8 @@ lap = 2 * (SIDE - 1) + 1
 assert len(rows) == LAPS * lap
 assert rows[-1].startswith(f"charge,0,{LAPS * (lap - 1) * 500}.000,") and rows[-1].endswith(",100000000.000")
 assert all(row.split(",")[3:] == earlier.split(",")[3:] for earlier, row in zip(rows, rows[lap:]))
+
+# Better regen never leaves less, and here it's worked out with the extra caution that a higher ratio takes.
+better = subprocess.run([*command, "--regen", "100"], input=trip, text=True, capture_output=True, check=True)
+for row, better_row in zip(rows, better.stdout.splitlines()[1:], strict=True):
+    assert float(better_row.rsplit(",", 1)[1]) >= float(row.rsplit(",", 1)[1])

@@ -156,7 +156,16 @@ def cost_and_recovery(truck, points, hills):
     return cost, cost - energy(truck, points, hills)
 
 
-def estimated_levels(truck, profiles, steps, capacity, charge):
+def doubtful_recovery(truck, packed_for, points, hills):
+    """What the truck loses if moved junctions made up as much descent as the road's climbing can pay for."""
+    (_, climb, regen), (_, packed_climb, packed_regen) = truck, packed_for
+    up, down = cost_and_recovery((0, 1, 1), points, hills)
+    made_up_descent = min(down, up * packed_climb / packed_regen) if packed_regen else down
+    made_up_climb = made_up_descent * packed_regen / packed_climb
+    return Fraction(math.ceil(max(0, made_up_descent * regen - made_up_climb * climb) * 10**9), 10**9)
+
+
+def estimated_levels(truck, packed_for, profiles, steps, capacity, charge):
     """The ticket's rule for each step's lowest, and the charge after it."""
     for road, how, _ in steps:
         if road == "charge":
@@ -164,6 +173,7 @@ def estimated_levels(truck, profiles, steps, capacity, charge):
         else:
             points, hills = profiles[road]
             cost, recovery = cost_and_recovery(truck, points[::how], hills)
+            recovery -= doubtful_recovery(truck, packed_for, points[::how], hills)
             lowest, charge = charge - cost, min(capacity, charge + recovery) - cost
         yield lowest, charge
 
@@ -181,24 +191,43 @@ def true_levels(truck, roads, steps, capacity, charge):
         yield lowest, charge
 
 
-def drive(text, capacity, charge, reserve):
+def drive(text, capacity, charge, reserve, rates):
     flags = [f"--battery={decimal(capacity)}", f"--charge={decimal(charge)}", f"--reserve={decimal(reserve)}"]
+    flags += [f"--{name}={decimal(rate)}" for name, rate in rates.items()]
     command = [os.environ["PROGRAM"], "drive", "net", "-", *flags]
     done = subprocess.run(command, input=text, text=True, capture_output=True)
     return done.returncode, done.stdout.splitlines(), done.stderr.splitlines()
 
 
-def check_trip(rng, truck, roads, profiles):
+def truck_with(rates, packed_for):
+    return tuple(rates.get(name, own) for name, own in zip(["flat", "climb", "regen"], packed_for))
+
+
+def make_rates(rng, packed_for):
+    """Any of the three options, for a possible truck whose ratio may be just either side of the network's."""
+    while True:
+        climb = rng.choice([packed_for[1], draw(rng, Fraction(1, 1000), rng.choice([200, 100_000]))])
+        level = climb * packed_for[2] / packed_for[1]
+        regen = rng.choice([round_down(level), round_up(level), draw(rng, 0, climb), draw(rng, level, climb)])
+        drawn = {"flat": draw(rng, 0, 100_000), "climb": climb, "regen": regen}
+        rates = {name: rate for name, rate in drawn.items() if rng.random() < 0.7}
+        _, climb, regen = truck_with(rates, packed_for)
+        if regen < climb:
+            return rates
+
+
+def check_trip(rng, packed_for, roads, profiles, rates):
     """Returns how the trip turned out. The battery is sized to a few roads, so that it fills and empties."""
+    truck = truck_with(rates, packed_for)
     typical, _ = cost_and_recovery(truck, *profiles[rng.choice(list(roads))])
     capacity = draw(rng, Fraction(1, 1000), min(round_up(8 * typical), 100_000_000))
     charge, reserve = rng.choice([capacity, draw(rng, 0, capacity)]), rng.choice([0, draw(rng, 0, capacity / 4)])
     start, steps = make_trip(rng, roads, capacity)
     lines = [f"charge {decimal(how)}" if road == "charge" else f"road {road}" for road, how, _ in steps]
     text = "\n".join([f"start {start}", *lines, ""])
-    code, rows, verdict = drive(text, capacity, charge, reserve)
+    code, rows, verdict = drive(text, capacity, charge, reserve, rates)
 
-    estimates = list(estimated_levels(truck, profiles, steps, capacity, charge))
+    estimates = list(estimated_levels(truck, packed_for, profiles, steps, capacity, charge))
     distances = itertools.accumulate(0 if road == "charge" else roads[road][2][-1][0] for road, _, _ in steps)
     assert rows == ["road,junction,distance_m,lowest_wh,charge_wh"] + [
         f"{road},{junction},{decimal(distance)},{decimal(round_down(lowest))},{decimal(round_down(after))}"
@@ -216,11 +245,11 @@ def check_trip(rng, truck, roads, profiles):
         assert code == 4 or row["road"] == "charge" or lowest >= reserve
 
     if verdict[1] == "no starting charge is enough":
-        assert drive(text, capacity, capacity, reserve)[0] == 4
+        assert drive(text, capacity, capacity, reserve, rates)[0] == 4
         return "never passes"
     needed = Fraction(verdict[1].removeprefix("needs ").removesuffix(" Wh at the start"))
-    assert drive(text, capacity, needed, reserve)[0] == 0
-    assert needed == 0 or drive(text, capacity, needed - Fraction(1, 1000), reserve)[0] == 4
+    assert drive(text, capacity, needed, reserve, rates)[0] == 0
+    assert needed == 0 or drive(text, capacity, needed - Fraction(1, 1000), reserve, rates)[0] == 4
     return "needs more" if failures else "passes"
 
 
@@ -263,11 +292,19 @@ def check_network(seed):
 
     check_junctions(step, roads, heights, listing)
     assert summary == expected_summary(roads, heights, breakpoints, energies)
-    return [check_trip(rng, truck, roads, profiles) for _ in range(5)]
+
+    outcomes = [("own", check_trip(rng, truck, roads, profiles, {})) for _ in range(5)]
+    for _ in range(15):
+        rates = make_rates(rng, truck)
+        _, other_climb, other_regen = truck_with(rates, truck)
+        ratio = "higher" if other_regen / other_climb > regen / climb else "no higher"
+        outcomes.append((ratio, check_trip(rng, truck, roads, profiles, rates)))
+    return outcomes
 
 
 outcomes = collections.Counter()
 for seed in range(100):
     print("seed", seed, flush=True)
     outcomes.update(check_network(seed))
-assert all(outcomes[kind] >= 25 for kind in ["passes", "needs more", "never passes"]), outcomes
+kinds = itertools.product(["own", "higher", "no higher"], ["passes", "needs more", "never passes"])
+assert all(outcomes[kind] >= 25 for kind in kinds), outcomes
