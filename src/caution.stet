@@ -1,12 +1,13 @@
 // Proves that drive is never too hopeful. A truck that drives over the original samples, from each
-// to the next, always has at least the charge that's worked out from the compressed network.
+// to the next, always has at least the charge that's worked out from the compressed network. It
+// needn't be the truck that the network was packed for.
 import ./battery { Battery, Load }
 import ./breakpoints { Precision }
-import ./energy { Truck, milliwatt_hour, model_energy }
+import ./energy { Truck, covering_serves_any_truck, milliwatt_hour, model_energy }
 import ./network { Network, stands_for }
 import ./survey
 import ./terrain { Point, goes_forward }
-import ./trip { Step, are_loads_of, cost_of, is_load_of, recovery_of }
+import ./trip { Step, are_loads_of, climb_and_descent, cost_of, is_load_of, recovery_of }
 
 // The energy for the straight line from one sample to its neighbor.
 spec fn energy_between(truck: Truck, from: Point, to: Point) -> Int {
@@ -82,57 +83,39 @@ pub proof fn no_step_is_too_hopeful(
   surveyed: [survey.Road],
   precision: Precision,
   network: Network,
+  truck: Truck,
   steps: [Step],
   loads: [Load],
   battery: Battery,
   start: Int,
   i: Int,
 ) {
-  require was_packed_from(network, surveyed, precision),
-    are_loads_of(loads, steps, network, network.truck)
+  require was_packed_from(network, surveyed, precision), are_loads_of(loads, steps, network, truck)
   require start <= battery.capacity, 0 <= i < steps.size
   claim battery.charge_after(start, loads[..i + 1])
-    <= real_charge_after(steps[..i + 1], surveyed, start, network.truck, battery)
-  claim really_keeps(
-    battery.lowest_in(start, loads, i),
-    i,
-    steps,
-    surveyed,
-    start,
-    network.truck,
-    battery,
-  )
+    <= real_charge_after(steps[..i + 1], surveyed, start, truck, battery)
+  claim really_keeps(battery.lowest_in(start, loads, i), i, steps, surveyed, start, truck, battery)
 
   // A trip that passes never goes below the reserve, even partway along a road.
   claim if battery.passes(start, loads) and steps[i].action is :drive(_) {
-    really_keeps(
-      battery.reserve * milliwatt_hour,
-      i,
-      steps,
-      surveyed,
-      start,
-      network.truck,
-      battery,
-    )
+    really_keeps(battery.reserve * milliwatt_hour, i, steps, surveyed, start, truck, battery)
   }
 
   if i > 0 {
-    no_step_is_too_hopeful(surveyed, precision, network, steps, loads, battery, start, i - 1)
+    no_step_is_too_hopeful(surveyed, precision, network, truck, steps, loads, battery, start, i - 1)
   }
 
   if steps[i].action is :drive(leg) {
     samples = surveyed[leg.road].samples
     estimate = battery.charge_after(start, loads[..i])
-    real = real_charge_after(steps[..i], surveyed, start, network.truck, battery)
-    packing_keeps_the_load(surveyed[leg.road], precision, network, steps[i], loads[i])
+    real = real_charge_after(steps[..i], surveyed, start, truck, battery)
+    packing_keeps_the_load(surveyed[leg.road], precision, network, truck, steps[i], loads[i])
     prove every passed in 0..samples.size {
       estimate - loads[i].cost
-        <= real_charge_on(samples, leg.is_backward, passed, real, network.truck, battery)
+        <= real_charge_on(samples, leg.is_backward, passed, real, truck, battery)
     } by {
-      part_costs_no_more_than_the_whole(samples, leg.is_backward, passed, network.truck)
-      the_worst_order_is_a_bound(
-        samples, leg.is_backward, passed, estimate, real, network.truck, battery,
-      )
+      part_costs_no_more_than_the_whole(samples, leg.is_backward, passed, truck)
+      the_worst_order_is_a_bound(samples, leg.is_backward, passed, estimate, real, truck, battery)
     }
 
     the_worst_order_is_a_bound(
@@ -141,7 +124,7 @@ pub proof fn no_step_is_too_hopeful(
       samples.size - 1,
       estimate,
       real,
-      network.truck,
+      truck,
       battery,
     )
   }
@@ -152,16 +135,27 @@ proof fn packing_keeps_the_load(
   surveyed: survey.Road,
   precision: Precision,
   network: Network,
+  truck: Truck,
   step: Step,
   load: Load,
 ) {
-  require is_load_of(load, step, network, network.truck)
+  require is_load_of(load, step, network, truck)
   require step.action is :drive(leg)
     and stands_for(network.roads[leg.road], surveyed, network.junctions, precision, network.truck)
   claim if step.action is :drive(leg) {
-    cost = cost_of(network.truck, surveyed.samples, 0, leg.is_backward)
-    recovery = recovery_of(network.truck, surveyed.samples, 0, leg.is_backward)
+    cost = cost_of(truck, surveyed.samples, 0, leg.is_backward)
+    recovery = recovery_of(truck, surveyed.samples, 0, leg.is_backward)
     load.cost >= cost and load.cost - load.recovery >= cost - recovery
+  }
+
+  if step.action is :drive(leg) {
+    profile = network.roads[leg.road].profile
+    covering_serves_any_truck(
+      truck,
+      network.truck,
+      climb_and_descent(profile.points, profile.hidden.sum(), leg.is_backward),
+      climb_and_descent(surveyed.samples, 0, leg.is_backward),
+    )
   }
 }
 

@@ -74,6 +74,14 @@ pub spec fn worst_slope_energy(truck: Truck, climb: Int, descent: Int, packed_fo
 // known is that the real slopes take `packed_for` no more than these do. If they use energy, that
 // at worst all goes on climbing, and if they give some, it at worst all comes from descending.
 pub fn Truck.sure_recovery(self, drive: Terrain, packed_for: Truck) -> i128 {
+  claim result
+    == if has_higher_ratio(self, packed_for) {
+      model_energy(self, 0, drive.climb, 0)
+        - worst_slope_energy(self, drive.climb, drive.descent, packed_for)
+    } else {
+      -model_energy(self, 0, 0, drive.descent)
+    }
+
   if @regen * packed_for.climb <= packed_for.regen * @climb {
     return 1000 * i128(@regen) * drive.descent
   }
@@ -131,4 +139,42 @@ pub proof fn covering_keeps_the_climbing(
 ) {
   require coded.length == surveyed.length, covers(truck, coded, hills, surveyed)
   claim coded.climb + hills >= surveyed.climb and coded.descent + hills >= surveyed.descent
+}
+
+// A road that was packed for one truck costs any other at least as much as its samples do, so long
+// as one with a higher ratio takes the worst of its slopes. Each pair is a climb and a descent.
+pub proof fn covering_serves_any_truck(
+  truck: Truck,
+  packed_for: Truck,
+  coded: (Int, Int),
+  surveyed: (Int, Int),
+) {
+  require 0 <= surveyed.0 <= coded.0, 0 <= surveyed.1 <= coded.1
+  require model_energy(packed_for, 0, coded.0, coded.1)
+    >= model_energy(packed_for, 0, surveyed.0, surveyed.1)
+  claim model_energy(truck, 0, surveyed.0, surveyed.1)
+    <= if has_higher_ratio(truck, packed_for) {
+      worst_slope_energy(truck, coded.0, coded.1, packed_for)
+    } else {
+      model_energy(truck, 0, coded.0, coded.1)
+    }
+
+  (climb, descent) = surveyed
+  real = model_energy(truck, 0, climb, descent)
+  slopes = model_energy(packed_for, 0, coded.0, coded.1)
+  if has_higher_ratio(truck, packed_for) {
+    // Scaled to match either of this truck's rates, `packed_for` does worse on the other.
+    mul_monotonic(packed_for.regen * truck.climb, truck.regen * packed_for.climb, descent)
+    mul_monotonic(model_energy(packed_for, 0, climb, descent), slopes, truck.climb)
+    prove real * packed_for.climb <= slopes * truck.climb
+    mul_monotonic(packed_for.regen * truck.climb, truck.regen * packed_for.climb, climb)
+    mul_monotonic(model_energy(packed_for, 0, climb, descent), slopes, truck.regen)
+    prove real * packed_for.regen <= slopes * truck.regen
+  } else {
+    // The climbing that was added pays for the descent that was, as it does for `packed_for`.
+    (added_climb, added_descent) = (coded.0 - climb, coded.1 - descent)
+    mul_monotonic(truck.regen * packed_for.climb, packed_for.regen * truck.climb, added_descent)
+    mul_monotonic(packed_for.regen * added_descent, packed_for.climb * added_climb, truck.climb)
+    prove truck.regen * added_descent <= truck.climb * added_climb
+  }
 }

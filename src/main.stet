@@ -237,6 +237,9 @@ fn drive(network_input: cli.FileOrDash, trip_input: cli.FileOrDash, options: Dri
       and trip.are_loads_of(loads, steps, compressed, truck)
   }
 
+  // An impossible truck is refused before the trip is opened.
+  claim before read_trip(_, _) { choose_truck returned _ }
+
   // The rows, the summary and the answer all come from that one outcome.
   claim Battery.judge.calls.size <= 1
   claim before report.write_trip(steps, levels, compressed, _) {
@@ -277,6 +280,14 @@ fn drive(network_input: cli.FileOrDash, trip_input: cli.FileOrDash, options: Dri
 
 // A rate that's left out keeps the network's own value.
 fn choose_truck(options: Drive, packed_for: Truck) -> Truck fails Failure {
+  claim succeeds
+    == ((options.regen?.units else packed_for.regen) < (options.climb?.units else packed_for.climb))
+  claim if succeeds {
+    result.flat == (options.flat?.units else packed_for.flat)
+      and result.climb == (options.climb?.units else packed_for.climb)
+      and result.regen == (options.regen?.units else packed_for.regen)
+  }
+
   flat = options.flat?.units else packed_for.flat
   climb = options.climb?.units else packed_for.climb
   regen = options.regen?.units else packed_for.regen

@@ -143,6 +143,11 @@ pub spec fn recovery_of(truck: Truck, points: [Point], hills: Int, is_backward: 
   -model_energy(truck, 0, 0, descent + hills)
 }
 
+pub spec fn climb_and_descent(points: [Point], hills: Int, is_backward: Bool) -> (Int, Int) {
+  (up, down) = (total_climb(points) + hills, total_descent(points) + hills)
+  if is_backward { (down, up) } else { (up, down) }
+}
+
 // The same recovery, or the part of it that's certain, on a road that was packed for another truck.
 spec fn sure_recovery_of(
   truck: Truck,
@@ -155,8 +160,7 @@ spec fn sure_recovery_of(
     return recovery_of(truck, points, hills, is_backward)
   }
 
-  (up, down) = (total_climb(points) + hills, total_descent(points) + hills)
-  (climb, descent) = if is_backward { (down, up) } else { (up, down) }
+  (climb, descent) = climb_and_descent(points, hills, is_backward)
   model_energy(truck, 0, climb, 0) - worst_slope_energy(truck, climb, descent, packed_for)
 }
 
