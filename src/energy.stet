@@ -166,15 +166,15 @@ pub proof fn covering_serves_any_truck(
     // Scaled to match either of this truck's rates, `packed_for` does worse on the other.
     mul_monotonic(packed_for.regen * truck.climb, truck.regen * packed_for.climb, descent)
     mul_monotonic(model_energy(packed_for, 0, climb, descent), slopes, truck.climb)
-    prove real * packed_for.climb <= slopes * truck.climb
     mul_monotonic(packed_for.regen * truck.climb, truck.regen * packed_for.climb, climb)
     mul_monotonic(model_energy(packed_for, 0, climb, descent), slopes, truck.regen)
-    prove real * packed_for.regen <= slopes * truck.regen
+
+    // So both scalings are bounds, and worst_slope_energy may take either.
+    prove real * packed_for.climb <= slopes * truck.climb
+      and real * packed_for.regen <= slopes * truck.regen
   } else {
     // The climbing that was added pays for the descent that was, as it does for `packed_for`.
     (added_climb, added_descent) = (coded.0 - climb, coded.1 - descent)
-    mul_monotonic(truck.regen * packed_for.climb, packed_for.regen * truck.climb, added_descent)
     mul_monotonic(packed_for.regen * added_descent, packed_for.climb * added_climb, truck.climb)
-    prove truck.regen * added_descent <= truck.climb * added_climb
   }
 }
