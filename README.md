@@ -3,7 +3,7 @@
 Compresses the heights of a road network for an electric truck's range estimate. Smoothing away small
 hills would make that estimate too hopeful, so each road keeps a few breakpoints and a record of the
 climbing hidden between them. Roads share one rounded height at each junction, and keep their exact
-lengths. From that network, it also tells whether a truck's battery lasts a trip.
+lengths. From that network, it also tells whether a battery lasts a trip, for any truck.
 
 Compression never lowers the estimate for a whole road, or for a route from junction to junction. **An
 estimate for part of a road can be too low,** since the file doesn't say where a hill lies between two
@@ -71,6 +71,19 @@ It prints a row for each road and stop, and then its verdict on standard error. 
     needs 3407.750 Wh at the start
     below the reserve on road 2, line 3
 
+Give it other rates to check the same trip for another truck, without packing again. This lighter one passes.
+
+    tmp/roadclimb drive tmp/roads.rcp tmp/trip.txt --battery 5000 --charge 3000 --reserve 500 \
+      --flat 800 --climb 90 --regen 50
+
+    road,junction,distance_m,lowest_wh,charge_wh
+    1,11,500.250,2446.800,2506.800
+    2,12,1100.250,892.800,902.800
+    charge,12,1100.250,902.800,1402.800
+    2,11,1700.250,904.800,1534.800
+    lowest charge: 892.800 Wh, on road 2
+    needs 2607.200 Wh at the start
+
 Each command reads standard input for `-`, though `drive` can't for both of its inputs. They exit with 1
 for bad input, 2 for a wrong option or a file that can't be read, 3 if the output can't be written, and 4
 for a trip that fails. If the output's reader stops early, as `head` does, they end quietly with 141.
@@ -119,8 +132,11 @@ exactly after a line ending, with a road before it, isn't noticed,** and the sho
 
 These and a stop's WH are from 0 to 100,000,000, with up to three decimals.
 
+`--flat`, `--climb` and `--regen` are as for `pack`, and last for one run. One that's left out keeps the
+network's own value, and regen has to be less than climb, wherever each comes from.
+
 A road's cost is its flat energy and that of all its climbing, and its recovery is the regen from all its
-descent. Both use the network's truck, and include hidden climbing. The file can't settle their order
+descent. Both use those rates, and include hidden climbing. The file can't settle their order
 within a road, so `drive` assumes the worst:
 
     lowest = charge before − cost
@@ -133,6 +149,20 @@ the least `--charge` with which the trip passes. If there's none, it says `no st
 **The estimate is more cautious on long roads,** which a survey can split at extra junctions. With the
 truck above and a full battery of 100,000 Wh, `0:100 10000:700 20000:100` leaves 5,000 Wh. As two roads
 that meet at the crest, it leaves 50,000 Wh.
+
+**It's also more cautious for a truck whose regen ÷ climb is higher than the network's,** as it is if you
+only raise `--regen` or only lower `--climb`. A moved junction can give a road descent that it doesn't
+have, and the hidden climbing only makes up for that at the network's ratio. So such a truck's cost is as
+above, but its recovery is only what's certain. With *slopes* as climb × metres climbed − regen × metres
+descended at the network's rates:
+
+    recovery = climb × metres climbed − slopes × climb ÷ the network's climb    if slopes ≥ 0
+    recovery = climb × metres climbed − slopes × regen ÷ the network's regen    otherwise
+
+A road that only descends, with no hidden climbing, still recovers in full, unless the network's regen is
+0. Then no road recovers anything. The single road above recovers 45,000 Wh with `--regen 100`, and
+60,000 Wh if it's packed for that truck. To avoid this, pack a fleet's network for the truck with the
+highest ratio.
 
 A trip of a million lines on a network of a million roads takes about a second and 270 MB. The whole trip
 is held in memory, at about 140 bytes a line.
@@ -150,18 +180,19 @@ is held in memory, at about 140 bytes a line.
   as much as it climbs.
 - A junction is between the lowest and the highest of its roads' end samples, to within half a step.
 
-**Proved of a trip,** of any length and with any battery:
+**Proved of a trip,** of any length, with any battery and any truck's rates:
 - No charge that's worked out is higher than a truck would have there by driving over the original
   samples, and no road's lowest is higher than it would have at any of that road's samples. So on a trip
   that passes, it's never below the reserve while it's on a road.
 - The trip passes with the charge that's needed, or with more, and fails with any less. If none is said to
   be enough, then it fails with every charge up to the capacity.
 - The lowests, the charges, the lowest road, the first that fails and whether the trip passes follow the
-  rules above, for the network's truck and the options that were given.
+  rules above, for the options that were given, and the network's value of any rate that wasn't. A truck
+  whose regen isn't less than its climb is refused before the trip is opened.
 - Each step starts where the one before it ended, and a road is driven from that end. No file is changed.
 
-That the steps are the ones that the trip's text names, from its `start`, is only tested, and so is what's
-refused. So are the distances, rounding and printing the rows and the verdict, the exit code, and the
+That the steps are the ones that the trip's text names, from its `start`, is only tested, and so is what else
+is refused. So are the distances, rounding and printing the rows and the verdict, the exit code, and the
 absence of a crash in `drive`.
 
 **Proved of the rest:**
@@ -193,5 +224,5 @@ other way to crash. That this check passes is only tested, on surveys up to the 
   `unpack` prints.
 
 test/model.py checks the rows, the summary, the listing and trips against its own exact fractions, and
-drives those trips over the samples too. test/large.py runs a million roads, and a trip of as many.
-test/outputs.py checks that the file and the report never mix.
+drives those trips over the samples too, for the network's truck and for others. test/large.py runs a
+million roads, and a trip of as many. test/outputs.py checks that the file and the report never mix.
