@@ -168,32 +168,36 @@ A trip of a million lines on a network of a million roads takes about a second a
 is held in memory, at about 140 bytes a line.
 
 ## How sure it is
-**Proved of the compressed network,** for any samples within the limits and any truck:
+**Proved of the compressed network,** for any samples within the limits:
 - Compression finishes, with no crash or overflow, short of running out of memory.
-- No road costs less than its samples do, in either direction, and none has less climbing.
-- With one step less of hidden climbing, a road that has any would cost too little in some direction.
-- Between its junctions, a road is within the tolerance of every sample.
-- Each span records its own hills to within a step, until the road's hidden climbing runs out. Only
-  the last span may have more than that.
+- For the truck that it's packed for, no whole road costs less than its samples do, in either direction.
+  That needn't hold if you apply another truck's rates to `unpack`'s heights yourself, so use `drive`.
+- No road has less climbing than its samples, counting what's hidden.
+- No road has more hidden climbing than it needs. With one `--step` less, a road that has any would cost
+  that truck too little in some direction.
+- Between its junctions, a road is within the tolerance of every sample. Its two ends may be farther off.
+- Each stretch between two breakpoints records its own hills to within a `--step`, until the road's hidden
+  climbing runs out. Only the last stretch may record more than that.
 - Every road keeps its ids and its exact length.
 - Each junction has one height, and every road there ends at it. So every closed loop descends exactly
   as much as it climbs.
-- A junction is between the lowest and the highest of its roads' end samples, to within half a step.
+- A junction is between the lowest and the highest of its roads' end samples, to within half a `--step`.
 
-**Proved of a trip,** of any length, with any battery and any truck's rates:
-- No charge that's worked out is higher than a truck would have there by driving over the original
-  samples, and no road's lowest is higher than it would have at any of that road's samples. So on a trip
-  that passes, it's never below the reserve while it's on a road.
+**Proved of a trip** on a network that `pack` made, with any battery and any truck's rates:
+- `drive` never works out more charge than the truck would have by driving over the original samples,
+  either after a road or stop, or at its lowest. So on a trip that passes, the truck is never below the
+  reserve while it's on a road. How much too cautious the estimate may be isn't proved.
 - The trip passes with the charge that's needed, or with more, and fails with any less. If none is said to
   be enough, then it fails with every charge up to the capacity.
-- The lowests, the charges, the lowest road, the first that fails and whether the trip passes follow the
-  rules above, for the options that were given, and the network's value of any rate that wasn't. A truck
-  whose regen isn't less than its climb is refused before the trip is opened.
-- Each step starts where the one before it ended, and a road is driven from that end. No file is changed.
+- The charges, the lowest road, the first road that fails and the verdict follow the rules under Trips,
+  with the options that were given, and the network's value of any rate that wasn't.
+- A truck whose regen isn't less than its climb is refused before the trip is opened.
+- Each road or stop after the first begins where the one before it ended, and a road is driven from that end.
+- No file is changed.
 
-That the steps are the ones that the trip's text names, from its `start`, is only tested, and so is what else
-is refused. So are the distances, rounding and printing the rows and the verdict, the exit code, and the
-absence of a crash in `drive`.
+Reading the trip is otherwise only tested: that its roads and stops are the ones that the text names, that
+it sets off from its `start` in the right direction, and that a bad trip is refused. So are the distances,
+rounding and printing the rows and the verdict, and the absence of a crash in `drive`.
 
 **Proved of the rest:**
 - No whole line of a survey can crash the parser, and every road that it accepts is within the limits.
@@ -203,13 +207,14 @@ absence of a crash in `drive`.
   only tested, by cutting small surveys at every byte and large ones at a few.
 - `pack` compresses the roads that it read, with the options that it was given. It saves that network,
   and only then reports on it. No file but `--out` is changed.
-- The energies that are worked out for a road are the model's, the totals are their sums over all
-  roads, and the road end that's found for the summary moved the farthest. Putting those numbers in
+- The energies that `pack` works out for a road follow the formula under Input, the totals are their sums
+  over all roads, and the road end that's found for the summary moved the farthest. Putting those numbers in
   the right rows, and subtracting, rounding and printing them, is only tested. So is the absence of a
   crash while reporting or listing.
-- No file can crash or hang the decoder, short of running out of memory, or give a network with an
-  uneven junction, an id that's repeated or a road that doubles back. A file with the wrong checksum is
-  refused. That damage is noticed is only tested, for each single bit, each cut and some added bytes.
+- Reading a network's file can't crash or hang, short of running out of memory. It never gives a junction
+  with two heights, an id that's repeated or a road whose distances don't rise. A file with the wrong
+  checksum is refused. That damage is noticed is only tested, for each single bit, each cut and some
+  added bytes.
 
 **Checked on every run:** before it saves, `pack` decodes the new file and stops unless that gives
 the same network. That's what carries the proofs over to the file. It's proved that the encoder has no
@@ -217,7 +222,7 @@ other way to crash. That this check passes is only tested, on surveys up to the 
 
 **Only tested,** besides those:
 - That a junction gets the median, and which samples become breakpoints, including where the search for
-  a longer span gives up. No proof says that the file is small, or that packing is quick.
+  a longer stretch gives up. No proof says that the file is small, or that packing is quick.
 - That a save is all or nothing, and that `pack` won't write over a file of samples. It's proved that
   `--out` is checked before it's saved, and what that check refuses is only tested.
 - Splitting the input into lines, reading the options, the exit codes, the summary's counts, and what
