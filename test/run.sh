@@ -32,6 +32,23 @@ pack roads -o /dev/stdout > mixed 2> errors || code=$?
 [ ! -s mixed ]
 grep -q 'is also where the report goes' errors
 
+# A network that's named by a descriptor can't be replaced all at once, so it's left as it is. The
+# limit on a file's size stands in for a full disk.
+seq 2000 | awk '{ print $1, $1, $1 + 1, "0:" $1 % 97, "100:" ($1 + 1) % 97 }' > chain
+pack chain -o held > report
+cp held before
+keeps_the_network() {
+  code=0
+  (trap '' XFSZ; ulimit -f 1; pack chain -o "$1" > report 2> errors) || code=$?
+  cmp held before
+  [ "$code" = 2 ]
+  [ ! -s report ]
+  grep -q "give the file's own name" errors
+}
+
+keeps_the_network /dev/fd/3 3<> held
+keeps_the_network /dev/stdin < held
+
 # The report can be had without the file.
 pack roads -o /dev/null > report
 grep -q '^1,200.000,' report
