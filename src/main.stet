@@ -78,8 +78,13 @@ table Exit     | code: u8 {
 
 type Failure { exit: Exit, message: Text }
 
-// Only pack changes a file, and only by a save, which is all or nothing.
+// Only pack changes a file, and only by a save.
 claim never uses files except [files.read, pack]
+
+// io.save writes some paths in place, so it's only for what isn't a file, and keeps no network.
+claim before io.save(path, _, _) {
+  last io.stat(path) returned found and found is some(place) and place.kind is not :file
+}
 
 fn pack(input: cli.FileOrDash, options: Pack) fails Failure {
   claim never uses files except [files.read, io.save]
