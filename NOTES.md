@@ -26,6 +26,7 @@
 10. With the starting charge that's reported as needed, the trip passes. With 0.001 Wh less, it doesn't.
 11. `drive` changes no file, so the rates that it's given last for one run.
 12. Giving `drive` the network's own rates is the same as giving it none.
+13. Whatever `--out` is, a network's file always holds the whole old network or the whole new one.
 
 ## Other rules that a user would notice
 - The energy model has just README.md's three rates. A truck that recovers all that it spends on a climb
@@ -56,6 +57,10 @@
 - `pack` replaces its output file all at once, before it reports. It only replaces a file that's empty
   or begins as a network does, and otherwise exits with 2. It does the same if `--out` is the file or
   pipe that the report or the summary goes to.
+- A file that could only be written in place is refused with 2, even if it's empty. That's one that's
+  named by a descriptor, or by a path in /dev or /sys other than /dev/shm. So is a link to a file that a
+  save won't follow, such as another user's link in /tmp. No new file is made by such a path either, which
+  exits with 3. So do the few roundabout paths that `pack` has no access to, such as /proc/self/cwd/net.
 - The reserve is for roads only. A trip that starts below it, and charges before its first road, can pass,
   and the charge that it needs may be less than the reserve.
 - A trip's lowest road is chosen before rounding, so an earlier road may print the same lowest.

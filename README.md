@@ -25,7 +25,9 @@ of the road's estimate is 117 Wh.
 
 `pack` saves the network and prints a row for each road, and then a summary on standard error. An
 `extra` column is how much higher the compressed road's estimate is than its samples'. It replaces an
-older network, but won't write over a file that holds anything else.
+older network all at once, but won't write over a file that holds anything else. Give `--out` the file's
+own name, or a symbolic link to it. A descriptor such as `/dev/fd/3` or `/dev/stdin` is refused, since a
+failed write there would destroy the old network.
 
     road,length_m,samples,breakpoints,hidden_climb_m,forward_wh,forward_extra_wh,backward_wh,backward_extra_wh
     1,500.250,6,2,1.200,622.750,3.750,522.750,5.750
@@ -205,8 +207,9 @@ rounding and printing the rows and the verdict, and the absence of a crash in `d
 - Input of any size is packed only if it ends with a line ending, assuming that a file doesn't change
   while it's read. No network without a road is saved. How such input is reported, with no crash, is
   only tested, by cutting small surveys at every byte and large ones at a few.
-- `pack` compresses the roads that it read, with the options that it was given. It saves that network,
-  and only then reports on it. No file but `--out` is changed.
+- `pack` compresses the roads that it read, with the options that it was given. It hands that network to
+  the save, and only reports on it once that has succeeded. No file but `--out` is changed, and the call
+  that can write in place is only used where `pack` has just found something that isn't a file.
 - The energies that `pack` works out for a road follow the formula under Input, the totals are their sums
   over all roads, and the road end that's found for the summary moved the farthest. Putting those numbers in
   the right rows, and subtracting, rounding and printing them, is only tested. So is the absence of a
@@ -223,11 +226,12 @@ other way to crash. That this check passes is only tested, on surveys up to the 
 **Only tested,** besides those:
 - That a junction gets the median, and which samples become breakpoints, including where the search for
   a longer stretch gives up. No proof says that the file is small, or that packing is quick.
-- That a save is all or nothing, and that `pack` won't write over a file of samples. It's proved that
-  `--out` is checked before it's saved, and what that check refuses is only tested.
+- That a save writes what it was handed, all or nothing, and that `pack` won't write over a file of
+  samples. It's proved that `--out` is checked before it's saved, and what's refused is only tested.
 - Splitting the input into lines, reading the options, the exit codes, the summary's counts, and what
   `unpack` prints.
 
 test/model.py checks the rows, the summary, the listing and trips against its own exact fractions, and
 drives those trips over the samples too, for the network's truck and for others. test/large.py runs a
 million roads, and a trip of as many. test/outputs.py checks that the file and the report never mix.
+test/saves.py names a file in many ways, and saves with and without room.

@@ -1,5 +1,6 @@
 // roadclimb: the command line, and all the reading and writing of files.
 import cli
+import file_details
 import io
 import system
 import ./battery { Battery }
@@ -87,7 +88,7 @@ claim before io.save(path, _, _) {
 }
 
 fn pack(input: cli.FileOrDash, options: Pack) fails Failure {
-  claim never uses files except [files.read, io.save]
+  claim never uses files except [files.read, save]
 
   // The roads that were read are compressed, with the truck and the precision that were asked for.
   claim before network.compress(roads, precision, truck) {
@@ -98,27 +99,27 @@ fn pack(input: cli.FileOrDash, options: Pack) fails Failure {
   }
 
   // What's saved decodes to the result.
-  claim before io.save(path, bytes, _) {
+  claim before save(path, bytes) {
     path == options.out.path()
       and last network.compress(_, _, _) returned made
       and network_file.decode(bytes) == made
   }
 
   // The trucks are never left with an empty network.
-  claim before io.save(_, bytes, _) { network_file.decode(bytes).roads.size > 0 }
+  claim before save(_, bytes) { network_file.decode(bytes).roads.size > 0 }
 
   // No file is written until it has passed the check.
-  claim before io.save(path, _, _) { check_replaceable(path) returned _ }
+  claim before save(path, _) { check_replaceable(path) returned _ }
 
   // The report is about the same roads and the same network, and comes after the save.
   claim network.compress.calls.size <= 1
   claim before report.write_rows(roads, reported, _) {
-    io.save returned _ and network.compress(roads, _, _) returned reported
+    save returned _ and network.compress(roads, _, _) returned reported
   }
 
   claim before report.summary(roads, reported, size) {
     network.compress(roads, _, _) returned reported
-      and any io.save(_, bytes, _) returned _ { size == bytes.size }
+      and any save(_, bytes) returned _ { size == bytes.size }
   }
 
   claim if succeeds { report.write_rows returned _ and report.summary called }
@@ -139,7 +140,7 @@ fn pack(input: cli.FileOrDash, options: Pack) fails Failure {
 
   {
     check_replaceable(options.out.path())
-    io.save(options.out.path(), file)
+    save(options.out.path(), file)
     io.with_stdout(print => report.write_rows(surveyed, compressed, print))
   } catch io.Error(e) {
     fail Failure { exit: :output_lost, message: "{e}" }
@@ -168,6 +169,37 @@ fn check_replaceable(out: Path) fails Failure | io.Error {
 
 fn begins_as_a_network(path: Path) -> Bool fails io.Error {
   io.open(path).read_exact(0, signature.size) is some(start) and start == signature.bytes
+}
+
+// Replaces a file all at once or not at all. A device, such as a terminal, is written directly.
+fn save(out: Path, file: [u8]) fails Failure | io.Error {
+  claim never uses files except [files.read, io.save, io.save_with]
+  claim before io.save(path, bytes, _) { path == out and bytes == file }
+  claim before io.save_with(path, _, _) { path == out }
+  claim if succeeds { io.save returned _ or io.save_with returned _ }
+
+  existing = io.stat(out)
+  if existing is some(place) and place.kind is not :file { return io.save(out, file) }
+
+  // No save follows a link to a descriptor, such as /proc/self/fd/3.
+  if existing is not none {
+    _ = file_details.resolve_link(out) catch io.Error { reason: :denied, .. } {
+      fail not_its_own_name()
+    }
+  }
+
+  // Where io.save would write in place, as for /dev/fd/3, this fails with `invalid`.
+  io.save_with(out, add => add(file)) catch io.Error { reason: :invalid, .. } {
+    if existing is none { fail io.error(out, :missing) }
+    fail not_its_own_name()
+  }
+}
+
+fn not_its_own_name() -> Failure {
+  Failure {
+    exit: :cannot_start,
+    message: "--out can't be replaced all at once by that path, so give the file's own name",
+  }
 }
 
 // Enough lines to keep every core busy.

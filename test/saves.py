@@ -78,18 +78,15 @@ for place in filter(os.path.isdir, [".", "/dev/shm"]):
     with tempfile.TemporaryDirectory(dir=place) as name:
         check_folder(Path(name).resolve())
 
-# What isn't a file keeps no network, and is written directly.
+# A device keeps no network, and is written directly.
 for out in spellings("/dev/null"):
     assert pack(out).stdout == report, out
-
-read_end, write_end = os.pipe()
-assert pack(f"/dev/fd/{write_end}", pass_fds=[write_end]).stdout == report
-assert os.read(read_end, 1 << 16) == new
 
 screen, terminal = pty.openpty()
 assert pack(os.ttyname(terminal)).stdout == report
 assert os.read(screen, 1) == new[:1]
 
-# A place that doesn't exist is still output that can't be written.
-for out in "/dev/fd/99", "/dev/gone/net", "gone/":
-    assert pack(out).returncode == 3, out
+# A pipe, or a place that doesn't exist, is output that can't be written.
+_, pipe = os.pipe()
+for out in f"/dev/fd/{pipe}", "/dev/fd/99", "/dev/gone/net", "gone/":
+    assert pack(out, pass_fds=[pipe]).returncode == 3, out
