@@ -754,6 +754,117 @@ test "better regen counts in full on a road that only descends" with scenarios {
   })
 }
 
+fn held_back(amount: Str) -> Text {
+  "held back {amount} Wh of recovery: pack for this truck to count more of it"
+}
+
+const down_and_up = "1 1 2 0:700 10000:100\n2 2 3 0:100 10000:400\n"
+
+test "drive says how much recovery it held back, and packing for the truck counts it"
+    with scenarios {
+  with_tool(() => {
+    (text, options) = ("start 1\nroad 1\nroad 2\n", "--battery 100000 --charge 20000 --regen 75")
+    expect run_command("pack - -o net --flat 1000 --climb 125 --regen 0", input: down_and_up).stdout
+      == heading
+        + "1,10000.000,2,2,0.000,10000.000,0.000,85000.000,0.000\n"
+        + "2,10000.000,2,2,0.000,47500.000,0.000,10000.000,0.000\n"
+    expect run_trip(text, options) == trip_report(
+      4,
+      ["1,2,10000.000,10000.000,10000.000", "2,3,20000.000,-37500.000,-37500.000"],
+      [
+        "lowest charge: -37500.000 Wh, on road 2",
+        "needs 57500.000 Wh at the start",
+        "below the reserve on road 2, line 3",
+        held_back("45000.000"),
+      ],
+    )
+
+    expect run_command("pack - -o net {lorry}", input: down_and_up).exit_code == 0
+    expect run_trip(text, options) == trip_report(
+      0,
+      ["1,2,10000.000,10000.000,55000.000", "2,3,20000.000,7500.000,7500.000"],
+      ["lowest charge: 7500.000 Wh, on road 2", "needs 12500.000 Wh at the start"],
+    )
+  })
+}
+
+test "recovery is held back each time that a road is driven, even from a full battery"
+    with scenarios {
+  with_tool(() => {
+    expect run_command(
+      "pack - -o net --flat 1000 --climb 125 --regen 0",
+      input: down_and_up,
+    ).exit_code == 0
+    text = "start 3\nroad 2\nroad 2\ncharge 90000\nroad 2\n"
+    expect run_trip(text, "--battery 100000 --charge 100000 --regen 75") == trip_report(
+      0,
+      [
+        "2,2,10000.000,90000.000,90000.000", "2,3,20000.000,42500.000,42500.000",
+        "charge,3,20000.000,42500.000,100000.000", "2,2,30000.000,90000.000,90000.000",
+      ],
+      [
+        "lowest charge: 42500.000 Wh, on road 2",
+        "needs 57500.000 Wh at the start",
+        held_back("45000.000"),
+      ],
+    )
+  })
+}
+
+test "what's held back counts hidden hills, is rounded up once, and is left out if it's nothing"
+    with scenarios {
+  with_tool(() => {
+    roads = "1 1 2 0:100 10000:700 20000:100\n2 2 3 0:100 1000:40\n3 3 3 0:40 100:40.5 200:40\n"
+    expect run_command("pack - -o net {lorry}", input: roads).stdout
+      == heading
+        + "1,20000.000,3,3,0.000,50000.000,0.000,50000.000,0.000\n"
+        + "2,1000.000,2,2,0.000,-3500.000,0.000,8500.000,0.000\n"
+        + "3,200.000,3,2,0.500,225.000,0.000,225.000,0.000\n"
+    expect run_trip(
+      "start 1\nroad 1\nroad 2\nroad 3\n",
+      "--battery 200000 --charge 100000 --regen 100",
+    )
+      == trip_report(
+        0,
+        [
+          "1,2,20000.000,5000.000,50000.000", "2,3,21000.000,49000.000,55000.000",
+          "3,3,21200.000,54737.500,54775.000",
+        ],
+        [
+          "lowest charge: 5000.000 Wh, on road 1",
+          "needs 95000.000 Wh at the start",
+          held_back("15012.500"),
+        ],
+      )
+
+    // Each lap holds back 0.0003 Wh.
+    expect run_trip(
+      "start 3\nroad 3\nroad 3\nroad 3\n",
+      "--battery 1000 --charge 900 --climb 124.999",
+    )
+      == trip_report(
+        0,
+        [
+          "3,3,200.000,637.500,675.000", "3,3,400.000,412.500,450.000",
+          "3,3,600.000,187.500,225.000",
+        ],
+        [
+          "lowest charge: 187.500 Wh, on road 3",
+          "needs 712.500 Wh at the start",
+          held_back("0.001"),
+        ],
+      )
+
+    // The ratio is higher, but each road only descends or only climbs.
+    expect run_trip("start 2\nroad 2\nroad 2\n", "--battery 20000 --charge 10000 --regen 100")
+      == trip_report(
+        0,
+        ["2,3,1000.000,9000.000,15000.000", "2,2,2000.000,6500.000,6500.000"],
+        ["lowest charge: 6500.000 Wh, on road 2", "needs 3500.000 Wh at the start"],
+      )
+  })
+}
+
 test "drive's help lists the rates" with scenarios {
   with_tool(() => {
     expect run_command("drive --help").stdout
