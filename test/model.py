@@ -178,6 +178,17 @@ def estimated_levels(truck, packed_for, profiles, steps, capacity, charge):
         yield lowest, charge
 
 
+def held_back(truck, profiles, steps, estimates):
+    """The truck's regen for all that it descends, less what the estimates recovered with no limit on room."""
+    total = 0
+    for (road, how, _), (lowest, after) in zip(steps, estimates):
+        if road != "charge":
+            points, hills = profiles[road]
+            descent = hills + sum(max(h0 - h1, 0) for (_, h0), (_, h1) in itertools.pairwise(points[::how]))
+            total += truck[2] * descent - (after - lowest)
+    return total
+
+
 def true_levels(truck, roads, steps, capacity, charge):
     """The same two, for a truck that drives from each of the original samples to the next."""
     for road, how, _ in steps:
@@ -238,7 +249,9 @@ def check_trip(rng, packed_for, roads, profiles, rates):
     least, _, lowest_road = min(lowests)
     failures = [f"below the reserve on road {road}, line {line}" for lowest, line, road in lowests if lowest < reserve]
     assert verdict[0] == f"lowest charge: {decimal(round_down(least))} Wh, on road {lowest_road}"
-    assert (code, verdict[2:]) == (4 if failures else 0, failures[:1])
+    lost = held_back(truck, profiles, steps, estimated_levels(truck, packed_for, profiles, steps, math.inf, charge))
+    hint = f"held back {decimal(round_up(lost))} Wh of recovery: pack for this truck to count more of it"
+    assert (code, verdict[2:]) == (4 if failures else 0, failures[:1] + ([hint] if lost > 0 else []))
 
     for row, (lowest, after) in zip(csv.DictReader(rows), true_levels(truck, roads, steps, capacity, charge)):
         assert Fraction(row["lowest_wh"]) <= lowest and Fraction(row["charge_wh"]) <= after
