@@ -1,12 +1,7 @@
 # Notes
 
 ## Open questions about the spec
-- What should `drive` do for a truck whose regen ÷ climb is higher than the network's? The plain formula
-  would break rule 9, since hidden climbing only makes up for a moved junction at the network's own ratio.
-  Packed with rates of 1000, 125 and 75, `0:100.06 1000:100.04` would take 995 Wh with `--regen 100`, and
-  its samples take 998 Wh. The file doesn't say how far a junction moved. So for now that truck is driven,
-  but recovers only what a road's totals make certain, which can be much less than packing again would
-  give it. The alternatives are to refuse such a truck, or to change the format so that it records the moves.
+None.
 
 ## Rules that must always hold
 1. Roads that meet at a junction have exactly one height there, so every closed loop returns to the
@@ -27,6 +22,9 @@
 11. `drive` changes no file, so the rates that it's given last for one run.
 12. Giving `drive` the network's own rates is the same as giving it none.
 13. Whatever `--out` is, a network's file always holds the whole old network or the whole new one.
+14. A truck whose regen ÷ climb is higher than the network's is driven, and recovers only what's certain.
+    The file doesn't record how far a junction moved, so counting more could break rule 9.
+15. `drive` says that it has held back recovery exactly when it has, whether the trip passes or fails.
 
 ## Other rules that a user would notice
 - The energy model has just README.md's three rates. A truck that recovers all that it spends on a climb

@@ -163,8 +163,15 @@ descended at the network's rates:
 
 A road that only descends, with no hidden climbing, still recovers in full, unless the network's regen is
 0. Then no road recovers anything. The single road above recovers 45,000 Wh with `--regen 100`, and
-60,000 Wh if it's packed for that truck. To avoid this, pack a fleet's network for the truck with the
-highest ratio.
+60,000 Wh if it's packed for that truck. Whenever a trip loses any recovery in this way, whether it passes
+or fails, the verdict ends with a line that says how much:
+
+    held back 15000.000 Wh of recovery: pack for this truck to count more of it
+
+That's the truck's regen × metres descended, hidden ones included, less the recovery that was counted,
+whatever room the battery had. It's summed over each time that a road is driven, and rounded up once.
+
+To avoid this, pack a fleet's network for the truck with the highest ratio.
 
 A trip of a million lines on a network of a million roads takes about a second and 270 MB. The whole trip
 is held in memory, at about 140 bytes a line.
@@ -193,13 +200,16 @@ is held in memory, at about 140 bytes a line.
   be enough, then it fails with every charge up to the capacity.
 - The charges, the lowest road, the first road that fails and the verdict follow the rules under Trips,
   with the options that were given, and the network's value of any rate that wasn't.
+- The recovery that's held back follows the rule under Trips too. It's above 0 exactly when some road
+  recovered less than in full, which never happens to a truck whose ratio is no higher than the network's.
 - A truck whose regen isn't less than its climb is refused before the trip is opened.
 - Each road or stop after the first begins where the one before it ended, and a road is driven from that end.
 - No file is changed.
 
 Reading the trip is otherwise only tested: that its roads and stops are the ones that the text names, that
 it sets off from its `start` in the right direction, and that a bad trip is refused. So are the distances,
-rounding and printing the rows and the verdict, and the absence of a crash in `drive`.
+rounding and printing the rows and the verdict, when the `held back` line appears, and the absence of a
+crash in `drive`.
 
 **Proved of the rest:**
 - No whole line of a survey can crash the parser, and every road that it accepts is within the limits.

@@ -67,6 +67,9 @@ pub spec fn worst_slope_energy(truck: Truck, climb: Int, descent: Int, packed_fo
   }
 }
 
+// Returns what this truck recovers if all of the descent is real, in nanowatt-hours.
+pub fn Truck.full_recovery(self, drive: Terrain) -> i128 { 1000 * i128(@regen) * drive.descent }
+
 // Returns what this truck can count on recovering from a compressed road, in nanowatt-hours.
 //
 // A moved junction can give a road descent that it doesn't have, and the hidden climbing only pays
@@ -82,9 +85,9 @@ pub fn Truck.sure_recovery(self, drive: Terrain, packed_for: Truck) -> i128 {
       -model_energy(self, 0, 0, drive.descent)
     }
 
-  if @regen * packed_for.climb <= packed_for.regen * @climb {
-    return 1000 * i128(@regen) * drive.descent
-  }
+  claim result <= -model_energy(self, 0, 0, drive.descent)
+
+  if @regen * packed_for.climb <= packed_for.regen * @climb { return @full_recovery(drive) }
 
   slopes = packed_for.energy(Terrain { ..drive, length: 0 })
   least_gain = if slopes >= 0 {

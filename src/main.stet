@@ -285,8 +285,11 @@ fn drive(network_input: cli.FileOrDash, trip_input: cli.FileOrDash, options: Dri
       and levels == outcome.levels
   }
 
-  claim before report.trip_summary(steps, outcome, compressed) {
-    read_trip(_, compressed) returned steps and Battery.judge(_, _, _) returned outcome
+  claim before report.trip_summary(steps, outcome, held_back, compressed) {
+    read_trip(_, compressed) returned steps
+      and Battery.judge(_, _, _) returned outcome
+      and last choose_truck(options, compressed.truck) returned truck
+      and trip.held_back(steps, compressed, truck) returned held_back
   }
 
   claim if succeeds {
@@ -306,12 +309,13 @@ fn drive(network_input: cli.FileOrDash, trip_input: cli.FileOrDash, options: Dri
   steps = read_trip(trip_input, compressed)
   battery = Battery { capacity: options.battery.units, reserve: options.reserve.units }
   outcome = battery.judge(options.charge.units, trip.loads(steps, compressed, truck))
+  held_back = trip.held_back(steps, compressed, truck)
 
   io.with_stdout(print => report.write_trip(steps, outcome.levels, compressed, print)) catch e {
     fail Failure { exit: :output_lost, message: "{e}" }
   }
 
-  io.print_error(report.trip_summary(steps, outcome, compressed))
+  io.print_error(report.trip_summary(steps, outcome, held_back, compressed))
   outcome.first_failure is none
 }
 

@@ -203,7 +203,8 @@ pub fn write_trip<E>(steps: [Step], levels: [Level], network: Network, print: fn
   }
 }
 
-pub fn trip_summary(steps: [Step], outcome: Outcome, network: Network) -> Text {
+// `held_back` is in nanowatt-hours.
+pub fn trip_summary(steps: [Step], outcome: Outcome, held_back: i128, network: Network) -> Text {
   lowest = charge_held(outcome.levels[outcome.lowest_road].lowest)
   var lines: List<Text> = [
     "lowest charge: {lowest} Wh, on road {road_name(steps[outcome.lowest_road], network)}",
@@ -215,6 +216,11 @@ pub fn trip_summary(steps: [Step], outcome: Outcome, network: Network) -> Text {
 
   if outcome.first_failure is some(i) {
     lines.push("below the reserve on road {road_name(steps[i], network)}, line {steps[i].line}")
+  }
+
+  if held_back > 0 {
+    advice = "pack for this truck to count more of it"
+    lines.push("held back {watt_hours(held_back)} Wh of recovery: {advice}")
   }
 
   lines.join("\n")

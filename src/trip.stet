@@ -7,7 +7,7 @@ import ./energy {
 }
 import ./network { Network }
 import ./survey { Id }
-import ./terrain { Point, length_of, total_climb, total_descent }
+import ./terrain { Point, Terrain, length_of, total_climb, total_descent }
 
 // `road` is a position in the network's list of roads.
 pub data Leg { road: Size, is_backward: Bool }
@@ -186,13 +186,47 @@ pub spec fn are_loads_of(loads: [Load], steps: [Step], network: Network, truck: 
 pub fn loads(steps: [Step], network: Network, truck: Truck) -> List<Load> {
   claim are_loads_of(result, steps, network, truck)
 
-  // Each road is measured once, since a trip may repeat a long one any number of times.
-  terrains = parallel.map(network.roads, road => road.profile.terrain())
+  terrains = measure_roads(network)
   steps.map(step => match step.action {
-    :drive(leg) => {
-      forward = terrains[leg.road]
-      Load.of_road(truck, if leg.is_backward { forward.reversed() } else { forward }, network.truck)
-    }
+    :drive(leg) => Load.of_road(truck, leg.terrain(terrains), network.truck)
     :charge(added) => Load.of_stop(added)
   })
+}
+
+// The truck's regen for all of a step's descent, less the recovery that its load counts.
+pub spec fn held_back_in(step: Step, network: Network, truck: Truck) -> Int {
+  :drive(leg) = step.action else return 0
+  road = network.roads.get(leg.road) else return 0
+  (points, hills) = (road.profile.points, road.profile.hidden.sum())
+  recovery_of(truck, points, hills, leg.is_backward)
+    - sure_recovery_of(truck, points, hills, leg.is_backward, network.truck)
+}
+
+// Returns the recovery that the trip's loads leave out as uncertain, in nanowatt-hours.
+pub fn held_back(steps: [Step], network: Network, truck: Truck) -> i128 {
+  claim result == steps.sum(step => held_back_in(step, network, truck))
+
+  // No road's loss is canceled by another's, and none is made up.
+  claim (result > 0) == steps.any(step => held_back_in(step, network, truck) != 0)
+  claim has_higher_ratio(truck, network.truck) or result == 0
+
+  terrains = measure_roads(network)
+  var total: i128 = 0
+  for step in steps {
+    if step.action is :drive(leg) {
+      drive = leg.terrain(terrains)
+      total += truck.full_recovery(drive) - truck.sure_recovery(drive, network.truck)
+    }
+  }
+
+  total
+}
+
+// Measuring them ahead saves time, since a trip may repeat a long road any number of times.
+fn measure_roads(network: Network) -> List<Terrain> {
+  parallel.map(network.roads, road => road.profile.terrain())
+}
+
+fn Leg.terrain(self, terrains: [Terrain]) -> Terrain {
+  if @is_backward { terrains[@road].reversed() } else { terrains[@road] }
 }

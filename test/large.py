@@ -55,3 +55,4 @@ assert all(row.split(",")[3:] == earlier.split(",")[3:] for earlier, row in zip(
 better = subprocess.run([*command, "--regen", "100"], input=trip, text=True, capture_output=True, check=True)
 for row, better_row in zip(rows, better.stdout.splitlines()[1:], strict=True):
     assert float(better_row.rsplit(",", 1)[1]) >= float(row.rsplit(",", 1)[1])
+assert better.stderr.splitlines()[-1].startswith("held back ")
