@@ -133,6 +133,17 @@ code=0
 drive net trip --reserve 1000 > /dev/full 2> errors || code=$?
 [ "$code" = 3 ]
 
+# So does a lost verdict. A lost summary is an error too, though the network has been saved by then.
+for reserve in 0 1000; do
+  code=0
+  drive net trip --reserve "$reserve" > report 2> /dev/full || code=$?
+  [ "$code" = 3 ]
+done
+code=0
+pack roads -o unreported > report 2> /dev/full || code=$?
+[ "$code" = 3 ]
+cmp net unreported
+
 # A road with very many breakpoints isn't measured again each time that it's driven.
 pack long_line -o bends --step 0.001 --tolerance 0.001 > report
 grep -q '^2,2000000.000,2000001,2000001,' report
