@@ -3,6 +3,7 @@ import cli
 import file_details
 import io
 import system
+import unix { Stderr }
 import ./battery { Battery }
 import ./breakpoints { Precision }
 import ./energy { Truck, max_charge, max_rate }
@@ -123,6 +124,7 @@ fn pack(input: cli.FileOrDash, options: Pack) fails Failure {
   }
 
   claim if succeeds { report.write_rows returned _ and report.summary called }
+  claim if succeeds { last Stderr.write(_) returned :done }
 
   surveyed = read_survey(io.reader_or_stdin(input.path())) catch e {
     fail match e {
@@ -299,6 +301,8 @@ fn drive(network_input: cli.FileOrDash, trip_input: cli.FileOrDash, options: Dri
         result == battery.passes(start, loads)
       }
   }
+
+  claim if succeeds { last Stderr.write(_) returned :done }
 
   if network_input.path() is none and trip_input.path() is none {
     fail Failure { exit: :cannot_start, message: "NETWORK and TRIP can't both be standard input" }
