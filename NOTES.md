@@ -25,6 +25,7 @@ None.
 14. A truck whose regen ÷ climb is higher than the network's is driven, and recovers only what's certain.
     The file doesn't record how far a junction moved, so counting more could break rule 9.
 15. `drive` says that it has held back recovery exactly when it has, whether the trip passes or fails.
+16. An exit with 0 or 4 means that all the output was written, on standard error too.
 
 ## Other rules that a user would notice
 - The energy model has just README.md's three rates. A truck that recovers all that it spends on a climb

@@ -89,6 +89,8 @@ Give it other rates to check the same trip for another truck, without packing ag
 Each command reads standard input for `-`, though `drive` can't for both of its inputs. They exit with 1
 for bad input, 2 for a wrong option or a file that can't be read, 3 if the output can't be written, and 4
 for a trip that fails. If the output's reader stops early, as `head` does, they end quietly with 141.
+The summary and the verdict are output too, so losing them gives 3 or 141, even for a trip that fails.
+`pack`'s network stays saved. A refusal keeps its own code, even if its message is lost.
 
 ## Input
 Each line is a road: its id, the ids of the junctions at its two ends, and its samples. Ids are whole
@@ -220,6 +222,7 @@ crash in `drive`.
 - `pack` compresses the roads that it read, with the options that it was given. It hands that network to
   the save, and only reports on it once that has succeeded. No file but `--out` is changed, and the call
   that can write in place is only used where `pack` has just found something that isn't a file.
+- `pack` succeeds, and `drive` passes or fails a trip, only if the summary or the verdict was written.
 - The energies that `pack` works out for a road follow the formula under Input, the totals are their sums
   over all roads, and the road end that's found for the summary moved the farthest. Putting those numbers in
   the right rows, and subtracting, rounding and printing them, is only tested. So is the absence of a
@@ -244,4 +247,5 @@ other way to crash. That this check passes is only tested, on surveys up to the 
 test/model.py checks the rows, the summary, the listing and trips against its own exact fractions, and
 drives those trips over the samples too, for the network's truck and for others. test/large.py runs a
 million roads, and a trip of as many. test/outputs.py checks that the file and the report never mix.
-test/saves.py names a file in many ways, and saves with and without room.
+test/saves.py names a file in many ways, and saves with and without room. test/lost_output.py breaks
+standard output and standard error in every mix of ways.

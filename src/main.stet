@@ -76,6 +76,7 @@ table Exit     | code: u8 {
   cannot_start | 2
   output_lost  | 3
   trip_fails   | 4
+  reader_gone  | 141
 }
 
 type Failure { exit: Exit, message: Text }
@@ -87,6 +88,9 @@ claim never uses files except [files.read, pack]
 claim before io.save(path, _, _) {
   last io.stat(path) returned found and found is some(place) and place.kind is not :file
 }
+
+// Only a refusal's message may be lost unnoticed.
+claim never uses Log except [cli.report, io.report, print_summary]
 
 fn pack(input: cli.FileOrDash, options: Pack) fails Failure {
   claim never uses files except [files.read, save]
@@ -125,6 +129,7 @@ fn pack(input: cli.FileOrDash, options: Pack) fails Failure {
 
   claim if succeeds { report.write_rows returned _ and report.summary called }
   claim if succeeds { last Stderr.write(_) returned :done }
+  claim before print_summary(text) { report.summary(_, _, _) returned text }
 
   surveyed = read_survey(io.reader_or_stdin(input.path())) catch e {
     fail match e {
@@ -148,7 +153,7 @@ fn pack(input: cli.FileOrDash, options: Pack) fails Failure {
     fail Failure { exit: :output_lost, message: "{e}" }
   }
 
-  io.print_error(report.summary(surveyed, compressed, file.size))
+  print_summary(report.summary(surveyed, compressed, file.size))
 }
 
 // Refuses a place where saving the network would destroy something, or the report would spoil it.
@@ -201,6 +206,18 @@ fn not_its_own_name() -> Failure {
   Failure {
     exit: :cannot_start,
     message: "--out can't be replaced all at once by that path, so give the file's own name",
+  }
+}
+
+// Prints to standard error. If that's lost, the command ends as it does for lost rows.
+fn print_summary(text: Text) fails Failure {
+  claim if succeeds {
+    last Stderr.write(bytes) returned :done and bytes == "{text}\n".bytes
+  }
+
+  if Stderr.write("{text}\n") is :failed(reason) {
+    exit: Exit = if reason is :closed { :reader_gone } else { :output_lost }
+    fail Failure { exit, message: "standard error: {reason}" }
   }
 }
 
@@ -303,6 +320,7 @@ fn drive(network_input: cli.FileOrDash, trip_input: cli.FileOrDash, options: Dri
   }
 
   claim if succeeds { last Stderr.write(_) returned :done }
+  claim before print_summary(text) { report.trip_summary(_, _, _, _) returned text }
 
   if network_input.path() is none and trip_input.path() is none {
     fail Failure { exit: :cannot_start, message: "NETWORK and TRIP can't both be standard input" }
@@ -319,7 +337,7 @@ fn drive(network_input: cli.FileOrDash, trip_input: cli.FileOrDash, options: Dri
     fail Failure { exit: :output_lost, message: "{e}" }
   }
 
-  io.print_error(report.trip_summary(steps, outcome, held_back, compressed))
+  print_summary(report.trip_summary(steps, outcome, held_back, compressed))
   outcome.first_failure is none
 }
 
