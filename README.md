@@ -173,7 +173,11 @@ or fails, the verdict ends with a line that says how much:
 That's the truck's regen × metres descended, hidden ones included, less the recovery that was counted,
 whatever room the battery had. It's summed over each time that a road is driven, and rounded up once.
 
-To avoid this, pack a fleet's network for the truck with the highest ratio.
+Nothing is held back if a fleet's network is packed for the truck with the highest ratio. **But the other
+trucks' estimates can then become more cautious,** especially as its regen nears its climb, since a rounded
+junction then needs more hidden climbing. No `held back` line shows that. With `--flat 1000 --climb 125`,
+driving `0:100.04 1000:99.96` there and back with `--regen 40` needs 2,042 Wh if it's packed with
+`--regen 40`, and 4,100 Wh if it's packed with `--regen 124`. Packing for each truck avoids both costs.
 
 A trip of a million lines on a network of a million roads takes about a second and 270 MB. The whole trip
 is held in memory, at about 140 bytes a line.

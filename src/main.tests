@@ -865,6 +865,18 @@ test "what's held back counts hidden hills, is rounded up once, and is left out 
   })
 }
 
+test "packing for a higher ratio can make another truck's estimate more cautious" with scenarios {
+  with_tool(() => {
+    (regen, needed) = each((40, 2042), (124, 4100))
+    command = "pack - -o net --flat 1000 --climb 125 --regen {regen}"
+    expect run_command(command, input: "1 1 2 0:100.04 1000:99.96\n").exit_code == 0
+    expect run_trip(
+      "start 1\nroad 1\nroad 1\n",
+      "--battery 100000 --charge 50000 --regen 40",
+    ).stderr.ends_with("\nneeds {needed}.000 Wh at the start\n")
+  })
+}
+
 test "drive's help lists the rates" with scenarios {
   with_tool(() => {
     expect run_command("drive --help").stdout
