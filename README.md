@@ -115,7 +115,9 @@ The truck is described by three rates:
 | `--tolerance M` | How far a road may be from the samples between its junctions. The default is 1 |
 | `--step M` | Heights and hidden climbing are multiples of this. The default is 0.1, and the most is twice the tolerance |
 
-A larger step or tolerance gives a smaller file, and a smaller step gives closer estimates. The file's
+A larger step or tolerance usually gives a smaller file, and a smaller step usually gives closer estimates.
+But a step near twice the tolerance can give a larger file, since rounding then uses up the tolerance:
+`0:101.1 100:100.9 200:100.9 300:101.1` takes 41 bytes by default, and 47 with `--step 2`. The file's
 format is described at the top of src/network_file.stet and src/columns.stet.
 
 On four cores, a made-up grid of a million roads with 57 million samples (636 MB) packs to 7.9 MB in

@@ -87,6 +87,16 @@ test "at the finest precision, no estimate changes" with scenarios {
   })
 }
 
+test "a step of twice the tolerance can give a larger file" with scenarios {
+  with_tool(() => {
+    road = "1 1 2 0:101.1 100:100.9 200:100.9 300:101.1\n"
+    result = run_command("pack - -o /dev/null {lorry}", input: road)
+    expect result.exit_code == 0 and result.stderr.contains(" in 41 bytes,")
+    expect result.stdout == heading + "1,300.000,4,2,0.200,310.000,0.000,310.000,0.000\n"
+    expect summary_of(road, "{lorry} --step 2")[0].contains(" in 47 bytes,")
+  })
+}
+
 test "the most extreme road and truck" with scenarios {
   with_tool(() => {
     // Both ends are moved by 100 km, and a hill costs a thousandth of a watt-hour for each metre.
