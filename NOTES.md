@@ -56,10 +56,11 @@ None.
 - `pack` replaces its output file all at once, before it reports. It only replaces a file that's empty
   or begins as a network does, and otherwise exits with 2. It does the same if `--out` is the file or
   pipe that the report or the summary goes to.
-- A file that could only be written in place is refused with 2, even if it's empty. That's one that's
-  named by a descriptor, or by a path in /dev or /sys other than /dev/shm. So is a link to a file that a
-  save won't follow, such as another user's link in /tmp. No new file is made by such a path either, which
-  exits with 3. So do the few roundabout paths that `pack` has no access to, such as /proc/self/cwd/net.
+- `pack` exits with 2 for a file that it could only write in place, even an empty one. That's a file
+  that's named by a descriptor, or by a path in /dev or /sys other than /dev/shm. It does the same for a
+  link that a save won't follow, such as one to a descriptor, or another user's in /tmp.
+- If such a path leads to nothing yet, `pack` makes no file and exits with 3. It also exits with 3, and
+  writes nothing, for a roundabout path that it has no access to, such as /proc/self/cwd/net.
 - The reserve is for roads only. A trip that starts below it, and charges before its first road, can pass,
   and the charge that it needs may be less than the reserve.
 - A trip's lowest road is chosen before rounding, so an earlier road may print the same lowest.

@@ -194,7 +194,7 @@ pub fn loads(steps: [Step], network: Network, truck: Truck) -> List<Load> {
 }
 
 // The truck's regen for all of a step's descent, less the recovery that its load counts.
-pub spec fn held_back_in(step: Step, network: Network, truck: Truck) -> Int {
+spec fn held_back_in(step: Step, network: Network, truck: Truck) -> Int {
   :drive(leg) = step.action else return 0
   road = network.roads.get(leg.road) else return 0
   (points, hills) = (road.profile.points, road.profile.hidden.sum())

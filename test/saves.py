@@ -74,7 +74,7 @@ def check_folder(folder):
                 check(file, None, out, has_room, [FILE, FOLDER], codes)
 
 
-for place in filter(os.path.isdir, [".", "/dev/shm"]):
+for place in [".", "/dev/shm"] if os.access("/dev/shm", os.W_OK) else ["."]:
     with tempfile.TemporaryDirectory(dir=place) as name:
         check_folder(Path(name).resolve())
 
