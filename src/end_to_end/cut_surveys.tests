@@ -1,6 +1,8 @@
 // Surveys that are cut short or have no roads, which mustn't replace a network.
 import server/scenarios { CommandResult, read_file_bytes, run_command, write_file }
-import ../main { cut_short, heading, lone_cr, lorry, refused, with_tool }
+import ../main {
+  cut_short, heading, lone_cr, lorry_rates, refused, run_pack, triangle, with_network, with_tool,
+}
 
 const one_climb = "1 1 2 0:100 100:105.5\n"
 
@@ -38,9 +40,9 @@ fn pack_or_keep(input: [u8], is_piped: Bool, out: Str) -> CommandResult {
   before = read_file_bytes(out)
   write_file("survey", input)
   result = if is_piped {
-    run_command("pack - -o {out} {lorry}", input: input)
+    run_command("pack - -o {out} {lorry_rates}", input: input)
   } else {
-    run_command("pack survey -o {out} {lorry}")
+    run_command("pack survey -o {out} {lorry_rates}")
   }
 
   if result.exit_code != 0 { expect read_file_bytes(out) == before }
@@ -49,7 +51,7 @@ fn pack_or_keep(input: [u8], is_piped: Bool, out: Str) -> CommandResult {
 
 test "roads aren't lost in a comment that ends with a lone CR" with scenarios {
   with_tool(() => {
-    result = run_command("pack - -o net {lorry}", input: "# roads\r1 10 11 0:5 100:9\r")
+    result = run_pack("# roads\r1 10 11 0:5 100:9\r")
     expect result
       == refused(1, "line 1, column 8: a line has to end with LF or CR LF, not a lone CR")
     expect read_file_bytes("net") is none
@@ -58,20 +60,19 @@ test "roads aren't lost in a comment that ends with a lone CR" with scenarios {
 
 test "a climb that's cut off isn't saved as a descent" with scenarios {
   with_tool(() => {
-    expect run_command("pack - -o net {lorry}", input: one_climb).stdout
+    expect run_pack(one_climb).stdout
       == heading + "1,100.000,2,2,0.000,787.500,0.000,-312.500,0.000\n"
-    expect run_command("pack - -o net {lorry}", input: "1 1 2 0:100 100:10") == cut_short(1, 19)
+    expect run_pack("1 1 2 0:100 100:10") == cut_short(1, 19)
     expect run_command("unpack net") == CommandResult { stdout: one_climb_listing }
   })
 }
 
 test "input with no roads doesn't empty the network" with scenarios {
-  with_tool(() => {
-    expect run_command("pack - -o net {lorry}", input: one_climb).exit_code == 0
+  with_network(one_climb, () => {
     input = each("", "# ROAD FROM TO  DISTANCE:HEIGHT\n\n", "\u{feff}")
     write_file("survey", input)
-    expect run_command("pack - -o net {lorry}", input: input) == no_roads()
-    expect run_command("pack survey -o net {lorry}") == no_roads()
+    expect run_pack(input) == no_roads()
+    expect run_command("pack survey -o net {lorry_rates}") == no_roads()
     expect run_command("unpack net") == CommandResult { stdout: one_climb_listing }
   })
 }
@@ -80,14 +81,12 @@ test "an unended line is reported after an earlier mistake, and before a repeate
     with scenarios {
   with_tool(() => {
     write_file("comment", "1 1 2 0:100 100:105.5\r\n# the north dep")
-    expect run_command("pack comment -o net {lorry}") == cut_short(2, 16)
-    expect run_command("pack - -o net {lorry}", input: one_climb + "2 2 3 0:105.5 40:")
-      == cut_short(2, 18)
-    expect run_command("pack - -o net {lorry}", input: "1 1 2 0:0 x\n2 2 3 0:8 100:8")
+    expect run_command("pack comment -o net {lorry_rates}") == cut_short(2, 16)
+    expect run_pack(one_climb + "2 2 3 0:105.5 40:") == cut_short(2, 18)
+    expect run_pack("1 1 2 0:0 x\n2 2 3 0:8 100:8")
       == refused(1, "line 1, column 11: expected DISTANCE:HEIGHT, as in 25:103.4")
-    expect run_command("pack - -o net {lorry}", input: one_climb + one_climb + " ")
-      == cut_short(3, 2)
-    expect run_command("pack - -o net {lorry}", input: one_climb + "x # a\rb") == lone_cr(2, 6)
+    expect run_pack(one_climb + one_climb + " ") == cut_short(3, 2)
+    expect run_pack(one_climb + "x # a\rb") == lone_cr(2, 6)
     expect read_file_bytes("net") is none
   })
 }
@@ -98,9 +97,7 @@ test "a survey is packed only if it has a road and stops just after a line endin
   has_network: Bool,
 ) with scenarios {
   with_tool(() => {
-    if has_network {
-      expect run_command("pack roads -o net {lorry}").exit_code == 0
-    }
+    if has_network { expect run_pack(triangle).exit_code == 0 }
 
     expect pack_or_keep("", is_piped, "net") == no_roads()
 

@@ -1,12 +1,12 @@
 // Trips for the truck that the network was packed for, and what drive refuses.
-import codec
 import server/scenarios { read_file, read_file_bytes, run_command, write_file }
 import ../main {
-  cut_short, empty_network, lone_cr, lorry, refused, run_trip, trip_report, with_network, with_tool,
+  cut_short, lone_cr, refused, run_trip, saved_network, trip_report, with_empty_network,
+  with_hill_and_yard, with_network,
 }
 
 test "drive prints the charge along a trip, whichever input is piped" with scenarios {
-  with_network(() => {
+  with_hill_and_yard(() => {
     text = "# over the hill and round the yard\nstart 10\n\nroad 1\nroad 2  # downhill\nroad 3\n"
     expected = trip_report(
       0,
@@ -18,7 +18,7 @@ test "drive prints the charge along a trip, whichever input is piped" with scena
     )
 
     write_file("trip", text)
-    file = read_file_bytes("net") else panic("pack wrote it")
+    file = saved_network()
     expect run_command("drive net trip --battery 100000 --charge 20000") == expected
     expect run_command("drive - trip --battery 100000 --charge 20000", input: file) == expected
     expect run_trip(text) == expected
@@ -27,7 +27,7 @@ test "drive prints the charge along a trip, whichever input is piped" with scena
 }
 
 test "a full battery recovers nothing, and a trip may reach its reserve" with scenarios {
-  with_network(() => {
+  with_hill_and_yard(() => {
     expect run_trip("start 11\nroad 2\nroad 2\n", "--battery 20000 --charge 20000 --reserve 300")
       == trip_report(
         0,
@@ -38,7 +38,7 @@ test "a full battery recovers nothing, and a trip may reach its reserve" with sc
 }
 
 test "a trip that fails is printed in full, and its first failing road is named" with scenarios {
-  with_network(() => {
+  with_hill_and_yard(() => {
     expect run_trip("start 10\nroad 1\nroad 2\n", "--battery 100000 --charge 7000") == trip_report(
       4,
       ["1,11,2000.000,-400.000,1850.000", "2,12,5000.000,-1750.000,5750.000"],
@@ -52,7 +52,7 @@ test "a trip that fails is printed in full, and its first failing road is named"
 }
 
 test "a stop fills the battery, and the charge that's needed is just enough" with scenarios {
-  with_network(() => {
+  with_hill_and_yard(() => {
     text = "start 12\nroad 3\ncharge 50000\nroad 2\n"
     expect run_trip(text, "--battery 20000 --charge 1302.502 --reserve 1000") == trip_report(
       0,
@@ -68,7 +68,7 @@ test "a stop fills the battery, and the charge that's needed is just enough" wit
 }
 
 test "a battery may be too small for any start, and negative charges round down" with scenarios {
-  with_network(() => {
+  with_hill_and_yard(() => {
     expect run_trip("start 12\nroad 3\ncharge 100\nroad 2\n", "--battery 16000 --charge 0")
       == trip_report(
         4,
@@ -86,7 +86,7 @@ test "a battery may be too small for any start, and negative charges round down"
 }
 
 test "a truck may start below its reserve if it charges before it drives" with scenarios {
-  with_network(() => {
+  with_hill_and_yard(() => {
     expect run_trip("start 11\ncharge 5000\nroad 2\n", "--battery 20000 --charge 0 --reserve 1000")
       == trip_report(
         0,
@@ -97,7 +97,7 @@ test "a truck may start below its reserve if it charges before it drives" with s
 }
 
 test "the charge that's needed may be less than the reserve" with scenarios {
-  with_network(() => {
+  with_hill_and_yard(() => {
     text = "start 10\ncharge 9000\nroad 1\n"
     expect run_trip(text, "--battery 20000 --charge 500 --reserve 2000") == trip_report(
       0,
@@ -109,9 +109,8 @@ test "the charge that's needed may be less than the reserve" with scenarios {
 
 test "a hill fails on a charge that covers its total, and needs less caution once it's split"
     with scenarios {
-  with_tool(() => {
-    hill = "1 1 2 0:100 10000:700 20000:100\n2 1 3 0:100 10000:700\n3 3 2 0:700 10000:100\n"
-    expect run_command("pack - -o net {lorry}", input: hill).exit_code == 0
+  hill = "1 1 2 0:100 10000:700 20000:100\n2 1 3 0:100 10000:700\n3 3 2 0:700 10000:100\n"
+  with_network(hill, () => {
     expect run_trip("start 1\nroad 1\n", "--battery 100000 --charge 50000").exit_code == 4
 
     full = "--battery 100000 --charge 100000"
@@ -123,14 +122,10 @@ test "a hill fails on a charge that covers its total, and needs less caution onc
 }
 
 test "the most extreme road is driven exactly" with scenarios {
-  with_tool(() => {
-    // It hides 2 × 10^13 m of hills, so it costs 2 × 10^18 Wh and 4 × 10^8 Wh more for its length.
-    id = "9223372036854775807"
-    truck = "--flat 100000 --climb 100000 --regen 99999.999"
-    expect run_command(
-      "pack - -o net {truck}",
-      input: "{id} 0 0 0:-100000 4000000:100000\n",
-    ).exit_code == 0
+  // It hides 2 × 10^13 m of hills, so it costs 2 × 10^18 Wh and 4 × 10^8 Wh more for its length.
+  id = "9223372036854775807"
+  truck = "--flat 100000 --climb 100000 --regen 99999.999"
+  with_network("{id} 0 0 0:-100000 4000000:100000\n", truck, () => {
     expect run_trip("start 0\nroad {id}\nroad {id}\n", "--battery 100000000 --charge 0")
       == trip_report(
         4,
@@ -148,7 +143,7 @@ test "the most extreme road is driven exactly" with scenarios {
 }
 
 test "a bad trip is refused by its first bad line, with no rows" with scenarios {
-  with_network(() => {
+  with_hill_and_yard(() => {
     expect run_trip("start 10\nroad 1\nroad 3\nroad 9\n")
       == refused(1, "line 3: road 3 doesn't meet junction 11, where the truck is")
     expect run_trip("start 10\nroad 9\n") == refused(1, "line 2: the network has no road 9")
@@ -161,8 +156,8 @@ test "a bad trip is refused by its first bad line, with no rows" with scenarios 
 }
 
 test "a damaged network is reported before anything about the trip" with scenarios {
-  with_network(() => {
-    file = read_file_bytes("net") else panic("pack wrote it")
+  with_hill_and_yard(() => {
+    file = saved_network()
     write_file("short", file[..file.size - 1])
     expect run_command("drive short {each("-", "gone")} --battery 1 --charge 1", input: "nonsense")
       == refused(1, "can't drive on short: it's damaged or incomplete, as its checksum is wrong")
@@ -172,14 +167,13 @@ test "a damaged network is reported before anything about the trip" with scenari
 }
 
 test "an old network with no roads has nowhere to start" with scenarios {
-  with_tool(() => {
-    write_file("net", codec.from_hex(empty_network) else panic("it's hex"))
+  with_empty_network(() => {
     expect run_trip("start 1\nroad 1\n") == refused(1, "line 1: the network has no junction 1")
   })
 }
 
 test "drive's options have to describe a battery" with scenarios {
-  with_network(() => {
+  with_hill_and_yard(() => {
     text = "start 12\nroad 3\n"
     expect run_trip(text, "--battery 0 --charge 0")
       == refused(2, "--battery has to be more than 0 (see --help)")

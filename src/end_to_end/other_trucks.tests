@@ -1,6 +1,9 @@
 // Trips with other rates than the network's, and the recovery that's then held back.
 import server/scenarios { read_file_bytes, run_command, write_file }
-import ../main { heading, lorry, refused, run_trip, trip_report, with_network, with_tool }
+import ../main {
+  heading, refused, run_pack, run_trip, saved_network, trip_report, with_hill_and_yard,
+  with_network, with_tool,
+}
 
 const hill_to_yard = "start 10\nroad 1\nroad 2\nroad 3\n"
 
@@ -11,7 +14,7 @@ fn held_back(amount: Str) -> Text {
 }
 
 test "a rate that's left out keeps the network's value" with scenarios {
-  with_network(() => {
+  with_hill_and_yard(() => {
     expect run_trip(hill_to_yard, "--battery 100000 --charge 20000 --flat 1500") == trip_report(
       0,
       [
@@ -38,7 +41,7 @@ test "a rate that's left out keeps the network's value" with scenarios {
 }
 
 test "a trip is worked out for a heavier truck, or a lighter one" with scenarios {
-  with_network(() => {
+  with_hill_and_yard(() => {
     heavy = "--flat 1600 --climb 200 --regen 120"
     expect run_trip(hill_to_yard, "--battery 100000 --charge 12000 {heavy}") == trip_report(
       4,
@@ -67,7 +70,7 @@ test "a trip is worked out for a heavier truck, or a lighter one" with scenarios
 }
 
 test "the network's own rates change nothing, and others last for one run" with scenarios {
-  with_network(() => {
+  with_hill_and_yard(() => {
     (file, before) = (read_file_bytes("net"), run_trip(hill_to_yard))
     options = "--battery 100000 --charge 20000"
     expect run_trip(hill_to_yard, "{options} --flat 1 --climb 3 --regen 2") != before
@@ -79,7 +82,7 @@ test "the network's own rates change nothing, and others last for one run" with 
 }
 
 test "a wrong rate is reported before anything about the trip" with scenarios {
-  with_network(() => {
+  with_hill_and_yard(() => {
     write_file("bad", "start 10\nroad 9\n")
     write_file("good", hill_to_yard)
     command = "drive net {each("good", "bad", "gone")} --battery 100000 --charge 20000"
@@ -100,7 +103,7 @@ test "a wrong rate is reported before anything about the trip" with scenarios {
 }
 
 test "a rate is only compared with one that the truck really has" with scenarios {
-  with_network(() => {
+  with_hill_and_yard(() => {
     rates = each(
       "--regen 124.999",
       "--climb 75.001",
@@ -120,11 +123,9 @@ test "drive's help lists the rates" with scenarios {
 }
 
 test "better regen gets nothing from a descent that rounding made up" with scenarios {
-  with_tool(() => {
-    // It's stored as a fall of 0.1 m with 0.2 m of hills. With either truck, the plain formula
-    // would leave more than the samples do: 1005 Wh for 1002, and 1002.5 Wh for 1001.5.
-    expect run_command("pack - -o net {lorry}", input: "1 1 2 0:100.06 1000:100.04\n").exit_code
-      == 0
+  // It's stored as a fall of 0.1 m with 0.2 m of hills. With either truck, the plain formula would
+  // leave more than the samples do: 1005 Wh for 1002, and 1002.5 Wh for 1001.5.
+  with_network("1 1 2 0:100.06 1000:100.04\n", () => {
     expect run_trip("start 1\nroad 1\n", "--battery 5000 --charge 2000 --regen 100").stdout
       .ends_with("\n1,2,1000.000,975.000,997.500\n")
     expect run_trip("start 1\nroad 1\n", "--battery 5000 --charge 2000 --climb 100").stdout
@@ -138,19 +139,18 @@ test "a hill that looks real in the file may be level ground, so better regen ca
     // Roads 2 and 3 decide the junctions. In the second survey, road 1 is 60 m above one of them
     // and 100 m above the other, and takes all of its flat 2000 Wh, whatever the regen.
     others = "2 1 2 0:40 9:0\n3 1 2 0:40 9:0\n"
-    for (name, road) in [("hill", "0:40 1000:100 2000:0"), ("level", "0:100 1000:100 2000:100")] {
-      expect run_command("pack - -o {name} {lorry}", input: "1 1 2 {road}\n{others}").exit_code == 0
-    }
+    expect run_pack("1 1 2 0:40 1000:100 2000:0\n{others}").exit_code == 0
+    hill = saved_network()
+    expect run_pack("1 1 2 0:100 1000:100 2000:100\n{others}").exit_code == 0
+    expect saved_network() == hill
 
-    expect read_file_bytes("hill") == read_file_bytes("level")
-    command = "drive hill - --battery 50000 --charge 10000 --regen 120"
-    expect run_command(command, input: "start 1\nroad 1\n").stdout
+    expect run_trip("start 1\nroad 1\n", "--battery 50000 --charge 10000 --regen 120").stdout
       .ends_with("\n1,2,2000.000,500.000,8000.000\n")
   })
 }
 
 test "better regen counts in full on a road that only descends" with scenarios {
-  with_network(() => {
+  with_hill_and_yard(() => {
     expect run_trip("start 11\nroad 2\n", "--battery 100000 --charge 20000 --regen 100").stdout
       .ends_with("\n2,12,3000.000,16400.000,26400.000\n")
   })
@@ -160,7 +160,7 @@ test "drive says how much recovery it held back, and packing for the truck count
     with scenarios {
   with_tool(() => {
     (text, options) = ("start 1\nroad 1\nroad 2\n", "--battery 100000 --charge 20000 --regen 75")
-    expect run_command("pack - -o net --flat 1000 --climb 125 --regen 0", input: down_and_up).stdout
+    expect run_pack(down_and_up, "--flat 1000 --climb 125 --regen 0").stdout
       == heading
         + "1,10000.000,2,2,0.000,10000.000,0.000,85000.000,0.000\n"
         + "2,10000.000,2,2,0.000,47500.000,0.000,10000.000,0.000\n"
@@ -175,7 +175,7 @@ test "drive says how much recovery it held back, and packing for the truck count
       ],
     )
 
-    expect run_command("pack - -o net {lorry}", input: down_and_up).exit_code == 0
+    expect run_pack(down_and_up).exit_code == 0
     expect run_trip(text, options) == trip_report(
       0,
       ["1,2,10000.000,10000.000,55000.000", "2,3,20000.000,7500.000,7500.000"],
@@ -186,11 +186,7 @@ test "drive says how much recovery it held back, and packing for the truck count
 
 test "recovery is held back each time that a road is driven, even from a full battery"
     with scenarios {
-  with_tool(() => {
-    expect run_command(
-      "pack - -o net --flat 1000 --climb 125 --regen 0",
-      input: down_and_up,
-    ).exit_code == 0
+  with_network(down_and_up, "--flat 1000 --climb 125 --regen 0", () => {
     text = "start 3\nroad 2\nroad 2\ncharge 90000\nroad 2\n"
     expect run_trip(text, "--battery 100000 --charge 100000 --regen 75") == trip_report(
       0,
@@ -211,7 +207,7 @@ test "what's held back counts hidden hills, is rounded up once, and is left out 
     with scenarios {
   with_tool(() => {
     roads = "1 1 2 0:100 10000:700 20000:100\n2 2 3 0:100 1000:40\n3 3 3 0:40 100:40.5 200:40\n"
-    expect run_command("pack - -o net {lorry}", input: roads).stdout
+    expect run_pack(roads).stdout
       == heading
         + "1,20000.000,3,3,0.000,50000.000,0.000,50000.000,0.000\n"
         + "2,1000.000,2,2,0.000,-3500.000,0.000,8500.000,0.000\n"
@@ -262,10 +258,8 @@ test "what's held back counts hidden hills, is rounded up once, and is left out 
 }
 
 test "packing for a higher ratio can make another truck's estimate more cautious" with scenarios {
-  with_tool(() => {
-    (regen, needed) = each((40, 2042), (124, 4100))
-    command = "pack - -o net --flat 1000 --climb 125 --regen {regen}"
-    expect run_command(command, input: "1 1 2 0:100.04 1000:99.96\n").exit_code == 0
+  (regen, needed) = each((40, 2042), (124, 4100))
+  with_network("1 1 2 0:100.04 1000:99.96\n", "--flat 1000 --climb 125 --regen {regen}", () => {
     expect run_trip(
       "start 1\nroad 1\nroad 1\n",
       "--battery 100000 --charge 50000 --regen 40",

@@ -1,6 +1,6 @@
 // What pack reports, and how it explains a mistake.
 import server/scenarios { CommandResult, read_file_bytes, run_command }
-import ../main { heading, lorry, not_a_network, refused, triangle, with_tool }
+import ../main { heading, lorry_rates, refused, run_pack, triangle, with_network, with_tool }
 
 // By hand, road 1's samples climb 1.61 m and descend 1.1 m, for 619 Wh forward and 517 Wh back.
 // It's stored as a rise of 0.5 m with 1.2 m of hills.
@@ -19,15 +19,15 @@ const summary = """
 
   """
 
-fn summary_of(roads: Str, options: Str = lorry) -> List<Text> {
-  run_command("pack - -o net {options}", input: roads).stderr.lines().map(line => copy line)
+fn summary_of(roads: Str, options: Str = lorry_rates) -> List<Text> {
+  run_pack(roads, options).stderr.lines().map(line => copy line)
 }
 
 test "pack reports each road in both directions" with scenarios {
   with_tool(() => {
     expected = CommandResult { stdout: heading + rows, stderr: summary }
-    expect run_command("pack roads -o net {lorry}") == expected
-    expect run_command("pack - -o piped {lorry}", input: triangle) == expected
+    expect run_command("pack roads -o net {lorry_rates}") == expected
+    expect run_command("pack - -o piped {lorry_rates}", input: triangle) == expected
     expect read_file_bytes("net")?.size == 58 and read_file_bytes("piped") == read_file_bytes("net")
   })
 }
@@ -56,7 +56,7 @@ test "a total is rounded once, and not for each road" with scenarios {
 test "at the finest precision, no estimate changes" with scenarios {
   with_tool(() => {
     road = "1 1 2 0:0 1:0.001 2:0 3:5.123 4:0\n"
-    result = run_command("pack - -o net {lorry} --step 0.001 --tolerance 0.001", input: road)
+    result = run_pack(road, "{lorry_rates} --step 0.001 --tolerance 0.001")
     expect result.stdout == heading + "1,4.000,5,4,0.001,260.200,0.000,260.200,0.000\n"
   })
 }
@@ -64,10 +64,10 @@ test "at the finest precision, no estimate changes" with scenarios {
 test "a step of twice the tolerance can give a larger file" with scenarios {
   with_tool(() => {
     road = "1 1 2 0:101.1 100:100.9 200:100.9 300:101.1\n"
-    result = run_command("pack - -o /dev/null {lorry}", input: road)
+    result = run_command("pack - -o /dev/null {lorry_rates}", input: road)
     expect result.exit_code == 0 and result.stderr.contains(" in 41 bytes,")
     expect result.stdout == heading + "1,300.000,4,2,0.200,310.000,0.000,310.000,0.000\n"
-    expect summary_of(road, "{lorry} --step 2")[0].contains(" in 47 bytes,")
+    expect summary_of(road, "{lorry_rates} --step 2")[0].contains(" in 47 bytes,")
   })
 }
 
@@ -76,7 +76,7 @@ test "the most extreme road and truck" with scenarios {
     // Both ends are moved by 100 km, and a hill costs a thousandth of a watt-hour for each metre.
     road = "9223372036854775807 0 0 0:-100000 4000000:100000\n"
     truck = "--flat 100000 --climb 100000 --regen 99999.999"
-    expect run_command("pack - -o net {truck}", input: road).stdout
+    expect run_pack(road, truck).stdout
       == heading
         + "9223372036854775807,4000000.000,2,2,20000000000000.000,"
         + "20400000000.000,0.000,20400000000.000,39999999800.000\n"
@@ -84,20 +84,18 @@ test "the most extreme road and truck" with scenarios {
 }
 
 test "a mistake is explained, and the old network is kept" with scenarios {
-  with_tool(() => {
-    expect run_command("pack roads -o net {lorry} --step 1").exit_code == 0
+  with_network(triangle, "{lorry_rates} --step 1", () => {
     old_network = read_file_bytes("net")
-    expect run_command("pack - -o net {lorry}", input: "\n1 2 3 0:5 9:high\n")
+    expect run_pack("\n1 2 3 0:5 9:high\n")
       == refused(1, "line 2, column 11: expected DISTANCE:HEIGHT, as in 25:103.4")
-    expect run_command("pack - -o net {lorry}", input: triangle + triangle)
-      == refused(1, "road 1 is given more than once")
-    expect run_command("pack gone -o net {lorry}") == refused(2, `"gone": no such file or folder`)
-    expect run_command("pack roads -o ./roads {lorry}") == refused(2, not_a_network)
+    expect run_pack(triangle + triangle) == refused(1, "road 1 is given more than once")
+    expect run_command("pack gone -o net {lorry_rates}")
+      == refused(2, `"gone": no such file or folder`)
     expect run_command("pack roads -o net --flat 1 --climb 5 --regen 5")
       == refused(2, "--regen has to be less than --climb (see --help)")
-    expect run_command("pack roads -o net {lorry} --step 2.001")
+    expect run_command("pack roads -o net {lorry_rates} --step 2.001")
       == refused(2, "--step can't be more than twice --tolerance (see --help)")
-    expect run_command("pack roads -o net {lorry} --step 0")
+    expect run_command("pack roads -o net {lorry_rates} --step 0")
       == refused(2, "--step: has to be from 0.001 to 100000 (see --help)")
     expect read_file_bytes("net") == old_network
   })

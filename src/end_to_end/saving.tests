@@ -3,7 +3,11 @@ import server/scenarios {
   CommandResult, check_all_or_nothing, check_concurrent, read_file, read_file_bytes, run_command,
   write_file,
 }
-import ../main { heading, listing, lorry, not_a_network, refused, triangle, with_tool }
+import ../main {
+  heading, lorry_rates, refused, saved_network, triangle, triangle_listing, with_network, with_tool,
+}
+
+const not_a_network = "--out would overwrite a file that isn't a compressed road network"
 
 type Preamble = nothing | comment | blank_line | byte_order_mark | column_names
 type Delivery = by_name | by_another_name | from_a_copy | through_a_pipe | last_line_through_a_pipe
@@ -13,19 +17,27 @@ test "an empty file or a network is replaced, even a damaged one, and no other f
   with_tool(() => {
     before = each("", "RCP1", "RCP1 and damage")
     write_file("net", before)
-    expect run_command("pack roads -o net {lorry}").exit_code == 0
-    expect run_command("unpack net") == CommandResult { stdout: listing }
+    expect run_command("pack roads -o net {lorry_rates}").exit_code == 0
+    expect run_command("unpack net") == CommandResult { stdout: triangle_listing }
 
     other = each("\n", "RCP", "RCP2 is a later format", heading)
     write_file("other", other)
-    expect run_command("pack roads -o other {lorry}") == refused(2, not_a_network)
+    expect run_command("pack roads -o other {lorry_rates}") == refused(2, not_a_network)
     expect read_file("other") == other
+  })
+}
+
+test "samples that are named as --out aren't written over" with scenarios {
+  with_network(triangle, "{lorry_rates} --step 1", () => {
+    old_network = saved_network()
+    expect run_command("pack roads -o ./roads {lorry_rates}") == refused(2, not_a_network)
+    expect read_file("roads") == triangle and saved_network() == old_network
   })
 }
 
 test "samples that come through a pipe aren't written over" with scenarios {
   with_tool(() => {
-    result = run_command("pack - -o roads {lorry}", input: triangle)
+    result = run_command("pack - -o roads {lorry_rates}", input: triangle)
     expect read_file_bytes("roads") == copy triangle.bytes
     expect result == refused(2, not_a_network)
   })
@@ -51,11 +63,11 @@ test "no file of samples is written over, however pack is given them" (
     write_file("only", samples)
     write_file("copy", samples)
     result = match delivery {
-      :by_name => run_command("pack only -o only {lorry}")
-      :by_another_name => run_command("pack only -o ./only {lorry}")
-      :from_a_copy => run_command("pack copy -o only {lorry}")
-      :through_a_pipe => run_command("pack - -o only {lorry}", input: samples)
-      :last_line_through_a_pipe => run_command("pack - -o only {lorry}", input: last_line)
+      :by_name => run_command("pack only -o only {lorry_rates}")
+      :by_another_name => run_command("pack only -o ./only {lorry_rates}")
+      :from_a_copy => run_command("pack copy -o only {lorry_rates}")
+      :through_a_pipe => run_command("pack - -o only {lorry_rates}", input: samples)
+      :last_line_through_a_pipe => run_command("pack - -o only {lorry_rates}", input: last_line)
     }
 
     expect read_file("only") == samples
@@ -65,20 +77,22 @@ test "no file of samples is written over, however pack is given them" (
 
 test "nothing is reported if the network can't be saved" with scenarios {
   with_tool(() => {
-    expect run_command("pack roads -o gone/net {lorry}")
+    expect run_command("pack roads -o gone/net {lorry_rates}")
       == refused(3, `"gone/net": no such file or folder`)
   })
 }
 
 test "whatever fails, the file is the old network or the new one" with scenarios {
-  with_tool(() => {
-    expect run_command("pack roads -o net {lorry} --step 1").exit_code == 0
-    check_all_or_nothing("pack roads -o net {lorry}")
+  with_network(triangle, "{lorry_rates} --step 1", () => {
+    check_all_or_nothing("pack roads -o net {lorry_rates}")
   })
 }
 
 test "two runs at once act as if one ran after the other" with scenarios {
   with_tool(
-    () => check_concurrent("pack roads -o net {lorry}", "pack roads -o net {lorry} --step 1")
+    () => check_concurrent(
+      "pack roads -o net {lorry_rates}",
+      "pack roads -o net {lorry_rates} --step 1",
+    )
   )
 }

@@ -1,14 +1,14 @@
 // What unpack lists, and what it refuses.
-import codec
-import server/scenarios { CommandResult, read_file_bytes, run_command, write_file }
-import ../main { empty_network, listing, lorry, refused, with_tool }
+import server/scenarios { CommandResult, run_command, write_file }
+import ../main {
+  lorry_rates, refused, saved_network, triangle, triangle_listing, with_empty_network, with_network,
+}
 
 test "unpack lists the network, with the energies that pack reported" with scenarios {
-  with_tool(() => {
-    expect run_command("pack roads -o net {lorry}").exit_code == 0
-    file = read_file_bytes("net") else panic("pack wrote it")
-    expect run_command("unpack net") == CommandResult { stdout: listing }
-    expect run_command("unpack -", input: file) == CommandResult { stdout: listing }
+  with_network(triangle, () => {
+    file = saved_network()
+    expect run_command("unpack net") == CommandResult { stdout: triangle_listing }
+    expect run_command("unpack -", input: file) == CommandResult { stdout: triangle_listing }
 
     write_file("short", file[..file.size - 1])
     expect run_command("unpack short")
@@ -20,12 +20,11 @@ test "unpack lists the network, with the energies that pack reported" with scena
 }
 
 test "an old network with no roads can be unpacked and replaced" with scenarios {
-  with_tool(() => {
-    write_file("net", codec.from_hex(empty_network) else panic("it's hex"))
+  with_empty_network(() => {
     expect run_command("unpack net")
       == CommandResult { stdout: "truck flat 1000.000 climb 125.000 regen 75.000\nstep 0.100\n" }
 
-    expect run_command("pack roads -o net {lorry}").exit_code == 0
-    expect run_command("unpack net") == CommandResult { stdout: listing }
+    expect run_command("pack roads -o net {lorry_rates}").exit_code == 0
+    expect run_command("unpack net") == CommandResult { stdout: triangle_listing }
   })
 }
