@@ -1,3 +1,5 @@
+import ./made_up { lorry }
+
 fn road(cost: Int, recovery: Int) -> Load {
   Load { cost: cost * milliwatt_hour, recovery: recovery * milliwatt_hour, is_road: true }
 }
@@ -9,9 +11,8 @@ fn level(lowest: Int, charge: Int) -> Level {
 const battery = Battery { capacity: 100, reserve: 10 }
 
 test "a hill costs all that it takes to climb, and its descent is recovered separately" {
-  truck = Truck { flat: 1_000_000, climb: 125_000, regen: 75_000 }
   hill = Terrain { length: 20_000_000, climb: 600_000, descent: 400_000 }
-  expect Load.of_road(truck, hill, truck) == road(95_000_000, 30_000_000)
+  expect Load.of_road(lorry, hill, lorry) == road(95_000_000, 30_000_000)
 }
 
 test "a battery can run out before a crest, and be well above the reserve after it" {

@@ -1,7 +1,8 @@
-import ./made_up { SmallHeight, Stretches, Strides, every_ten_metres, samples_along, samples_from }
+import ./made_up {
+  SmallHeight, SmallMargin, Stretches, Strides, every_ten_metres, samples_along, samples_from,
+  usual,
+}
 import ./terrain { max_distance }
-
-const usual = Precision { step: 100, tolerance: 1000 }
 
 fn chosen_from(heights: [Int], precision: Precision = usual) -> List<Int> {
   ends = Ends { start: i32(heights[0]), finish: i32(heights[heights.size - 1]) }
@@ -90,8 +91,6 @@ fn plain_choice(samples: [Point], ends: Ends, precision: Precision) -> List<Int>
 
   chosen
 }
-
-type SmallMargin = Int where 1 <= it <= 20
 
 test "the choice matches a plain search" (
   strides: Strides,

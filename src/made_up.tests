@@ -1,10 +1,33 @@
-// Makes roads for the tests.
-import ./terrain { Point }
+// The truck, the precision and the roads that the modules' tests share.
+import ./breakpoints { Precision }
+import ./energy { Truck }
+import ./network { Network }
+import ./survey
+import ./terrain { Point, max_distance, max_sample_height }
+
+// 1,000 Wh for each kilometre, 125 Wh for each metre up, and 75 Wh back for each metre down.
+pub const lorry = Truck { flat: 1_000_000, climb: 125_000, regen: 75_000 }
+
+// The defaults of --step and --tolerance.
+pub const usual = Precision { step: 100, tolerance: 1000 }
+
+pub fn parse(text: [u8]) -> List<survey.Road> {
+  var parser = survey.Parser()
+  parser.add_lines(text)
+  parser.finish()
+}
+
+pub fn network_from(text: Str) -> Network { network.compress(parse(text), usual, lorry) }
+
+// The whole range of a sample that comes after a road's first.
+pub type AnyDistance = Int where 1 <= it <= max_distance
+pub type AnyHeight = Int where -max_sample_height <= it <= max_sample_height
 
 // Small ranges, so that generated samples often lie near a line, or just at the tolerance.
 pub data Stride { run: Run, height: SmallHeight }
 pub type Run = Int where 1 <= it <= 20
 pub type SmallHeight = Int where -30 <= it <= 30
+pub type SmallMargin = Int where 1 <= it <= 20
 pub type Strides = List<Stride> where 2 <= it.size <= 60
 
 // The first stride only gives the starting height.

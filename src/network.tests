@@ -1,16 +1,7 @@
-import ./made_up { Strides, samples_from }
-
-const usual = Precision { step: 100, tolerance: 1000 }
-const lorry = Truck { flat: 1_000_000, climb: 125_000, regen: 75_000 }
-
-fn compressed(text: Str) -> Network {
-  var parser = survey.Parser()
-  parser.add_lines(text)
-  compress(parser.finish(), usual, lorry)
-}
+import ./made_up { Strides, lorry, network_from, samples_from, usual }
 
 test "roads that disagree about a junction share its median" {
-  network = compressed("1 7 20 0:100.02 50:0\n2 30 7 0:0 50:108\n3 7 30 0:100.07 50:0.4\n")
+  network = network_from("1 7 20 0:100.02 50:0\n2 30 7 0:0 50:108\n3 7 30 0:100.07 50:0.4\n")
   expect network.junctions == [
     Junction { id: 7, height: 100_100 },
     Junction { id: 20, height: 0 },
@@ -21,7 +12,7 @@ test "roads that disagree about a junction share its median" {
 }
 
 test "a road whose two ends are one junction comes back to its height" {
-  [road] = compressed("1 5 5 0:10 100:11\n").roads else panic("one road")
+  [road] = network_from("1 5 5 0:10 100:11\n").roads else panic("one road")
   expect road.profile.points.map(point => Int(point.height)) == [10_500, 10_500]
 
   // The samples climb a metre, for 125 Wh, and a hill costs 50 Wh for each metre.

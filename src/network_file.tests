@@ -1,15 +1,10 @@
 import codec
 import ./breakpoints { Precision }
-import ./made_up { Strides, samples_from }
+import ./made_up { AnyDistance, AnyHeight, SmallMargin, Strides, network_from, samples_from }
 import ./report
-import ./terrain { max_distance, max_sample_height }
-
-const lorry = Truck { flat: 1_000_000, climb: 125_000, regen: 75_000 }
 
 fn example() -> Network {
-  var parser = survey.Parser()
-  parser.add_lines("3 10 12 0:5 40:5.3 60:5 100:5 150:9 200.5:7\n4 12 10 0:7 80:5\n")
-  network.compress(parser.finish(), Precision { step: 100, tolerance: 1000 }, lorry)
+  network_from("3 10 12 0:5 40:5.3 60:5 100:5 150:9 200.5:7\n4 12 10 0:7 80:5\n")
 }
 
 test "the columns, worked by hand" {
@@ -35,7 +30,6 @@ test "the bytes stay as they were first released" {
 }
 
 data Link { from: Id, to: Id, strides: Strides }
-type SmallMargin = Int where 1 <= it <= 20
 
 test "decoding undoes encoding" (links: Map<Id, Link>, step: SmallMargin, flat: Rate, regen: u16) {
   var surveyed =
@@ -163,8 +157,6 @@ test "the most energy that a file can give a road is listed exactly" {
 // Any road that the parser would accept, with heights that often lie at the limits.
 data WideLink { from: Place, to: Place, start: AnyHeight, later: Later }
 type Place = Int where 0 <= it <= 2
-type AnyHeight = Int where -max_sample_height <= it <= max_sample_height
-type AnyDistance = Int where 1 <= it <= max_distance
 type Later = List<(AnyDistance, AnyHeight)> where 1 <= it.size <= 12
 
 test "any survey within the limits can be stored" (

@@ -1,7 +1,4 @@
-import ./made_up { SmallHeight, Strides, every_ten_metres, samples_from }
-
-const usual = Precision { step: 100, tolerance: 1000 }
-const lorry = Truck { flat: 1_000_000, climb: 125_000, regen: 75_000 }
+import ./made_up { SmallHeight, SmallMargin, Strides, every_ten_metres, lorry, samples_from, usual }
 
 fn compressed(heights: [Int]) -> Profile {
   samples = every_ten_metres(heights)
@@ -72,8 +69,6 @@ fn plain_energy(truck: Truck, points: [Point], hills: [Int]) -> Int {
 
   used
 }
-
-type SmallMargin = Int where 1 <= it <= 20
 
 test "a plain drive over the result never uses less energy, in either direction" (
   strides: Strides,

@@ -1,8 +1,4 @@
-fn parse(text: [u8]) -> List<Road> {
-  var parser = Parser()
-  parser.add_lines(text)
-  parser.finish()
-}
+import ./made_up { AnyDistance, AnyHeight, parse }
 
 fn point(distance: u32, height: i32) -> Point { Point { distance, height } }
 
@@ -68,8 +64,6 @@ test "a road can't be given twice" {
 }
 
 type Metres = Decimal(3)
-type AnyDistance = Int where 1 <= it <= max_distance
-type AnyHeight = Int where -max_sample_height <= it <= max_sample_height
 
 test "any sample is read back to the millimetre" (distance: AnyDistance, height: AnyHeight) {
   long = "{Metres.units(distance)}:{Metres.units(height)}"

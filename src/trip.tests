@@ -1,12 +1,8 @@
-import ./breakpoints { Precision }
-import ./energy { Truck }
+import ./made_up { network_from }
 
 // Junctions 10, 11 and 12 are at positions 0, 1 and 2, and so are roads 1, 2 and 4.
 fn small_network() -> Network {
-  var parser = survey.Parser()
-  parser.add_lines("1 10 11 0:0 9:1\n2 12 11 0:0 9:1\n4 12 12 0:0 9:0\n")
-  truck = Truck { flat: 1, climb: 2, regen: 1 }
-  network.compress(parser.finish(), Precision { step: 100, tolerance: 1000 }, truck)
+  network_from("1 10 11 0:0 9:1\n2 12 11 0:0 9:1\n4 12 12 0:0 9:0\n")
 }
 
 fn driven(line: Int, road: Size, is_backward: Bool, junction: Size) -> Step {
