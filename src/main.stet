@@ -7,8 +7,10 @@ import unix { Stderr }
 import ./battery { Battery }
 import ./breakpoints { Precision }
 import ./energy { Truck, max_charge, max_rate }
+import ./failure { Exit, Failure }
 import ./network { Network }
 import ./network_file { signature }
+import ./output { print_rows, print_summary }
 import ./report
 import ./survey
 import ./terrain { max_sample_height }
@@ -70,16 +72,6 @@ Drive is cli.Cli {
   climb as "--climb WH",
   regen as "--regen WH"
 }
-
-table Exit     | code: u8 {
-  bad_input    | 1
-  cannot_start | 2
-  output_lost  | 3
-  trip_fails   | 4
-  reader_gone  | 141
-}
-
-type Failure { exit: Exit, message: Text }
 
 // Only pack changes a file, and only by a save.
 claim never uses files except [files.read, pack]
@@ -148,11 +140,11 @@ fn pack(input: cli.FileOrDash, options: Pack) fails Failure {
   {
     check_replaceable(options.out.path())
     save(options.out.path(), file)
-    io.with_stdout(print => report.write_rows(surveyed, compressed, print))
   } catch io.Error(e) {
     fail Failure { exit: :output_lost, message: "{e}" }
   }
 
+  print_rows(print => report.write_rows(surveyed, compressed, print))
   print_summary(report.summary(surveyed, compressed, file.size))
 }
 
@@ -209,18 +201,6 @@ fn not_its_own_name() -> Failure {
   }
 }
 
-// Prints to standard error. If that's lost, the command ends as it does for lost rows.
-fn print_summary(text: Text) fails Failure {
-  claim if succeeds {
-    last Stderr.write(bytes) returned :done and bytes == "{text}\n".bytes
-  }
-
-  if Stderr.write("{text}\n") is :failed(reason) {
-    exit: Exit = if reason is :closed { :reader_gone } else { :output_lost }
-    fail Failure { exit, message: "standard error: {reason}" }
-  }
-}
-
 // Enough lines to keep every core busy.
 const batch_size = 1 << 22
 
@@ -274,9 +254,7 @@ fn read_all(input: cli.FileOrDash) -> List<u8> fails Failure {
 
 fn unpack(input: cli.FileOrDash) fails Failure {
   compressed = read_network(input, "unpack")
-  io.with_stdout(print => report.write_listing(compressed, print)) catch e {
-    fail Failure { exit: :output_lost, message: "{e}" }
-  }
+  print_rows(print => report.write_listing(compressed, print))
 }
 
 // Returns whether the trip passes.
@@ -333,10 +311,7 @@ fn drive(network_input: cli.FileOrDash, trip_input: cli.FileOrDash, options: Dri
   outcome = battery.judge(options.charge.units, trip.loads(steps, compressed, truck))
   held_back = trip.held_back(steps, compressed, truck)
 
-  io.with_stdout(print => report.write_trip(steps, outcome.levels, compressed, print)) catch e {
-    fail Failure { exit: :output_lost, message: "{e}" }
-  }
-
+  print_rows(print => report.write_trip(steps, outcome.levels, compressed, print))
   print_summary(report.trip_summary(steps, outcome, held_back, compressed))
   outcome.first_failure is none
 }
