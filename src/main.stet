@@ -1,6 +1,5 @@
 // roadclimb: the command line, and all the reading and writing of files.
 import cli
-import file_details
 import io
 import system
 import unix { Stderr }
@@ -9,9 +8,10 @@ import ./breakpoints { Precision }
 import ./energy { Truck, max_charge, max_rate }
 import ./failure { Exit, Failure }
 import ./network { Network }
-import ./network_file { signature }
+import ./network_file
 import ./output { print_rows, print_summary }
 import ./report
+import ./saving { save }
 import ./survey
 import ./terrain { max_sample_height }
 import ./trip { Step }
@@ -105,9 +105,6 @@ fn pack(input: cli.FileOrDash, options: Pack) fails Failure {
   // The trucks are never left with an empty network.
   claim before save(_, bytes) { network_file.decode(bytes).roads.size > 0 }
 
-  // No file is written until it has passed the check.
-  claim before save(path, _) { check_replaceable(path) returned _ }
-
   // The report is about the same roads and the same network, and comes after the save.
   claim network.compress.calls.size <= 1
   claim before report.write_rows(roads, reported, _) {
@@ -136,69 +133,10 @@ fn pack(input: cli.FileOrDash, options: Pack) fails Failure {
   precision = Precision { step: options.step.units, tolerance: options.tolerance.units }
   compressed = network.compress(surveyed, precision, truck)
   file = network_file.encode(compressed)
-
-  {
-    check_replaceable(options.out.path())
-    save(options.out.path(), file)
-  } catch io.Error(e) {
-    fail Failure { exit: :output_lost, message: "{e}" }
-  }
+  save(options.out.path(), file)
 
   print_rows(print => report.write_rows(surveyed, compressed, print))
   print_summary(report.summary(surveyed, compressed, file.size))
-}
-
-// Refuses a place where saving the network would destroy something, or the report would spoil it.
-fn check_replaceable(out: Path) fails Failure | io.Error {
-  existing = io.stat(out) else return
-  if existing.kind is :char_device { return }  // A terminal or /dev/null keeps nothing.
-
-  if io.is_same_file(out, "/dev/stdout") or io.is_same_file(out, "/dev/stderr") {
-    fail Failure { exit: :cannot_start, message: "--out is also where the report goes" }
-  }
-
-  // Compression can't be undone, and nothing shows which file piped samples came from.
-  if existing.kind is :file and existing.size > 0 and not begins_as_a_network(out) {
-    fail Failure {
-      exit: :cannot_start,
-      message: "--out would overwrite a file that isn't a compressed road network",
-    }
-  }
-}
-
-fn begins_as_a_network(path: Path) -> Bool fails io.Error {
-  io.open(path).read_exact(0, signature.size) is some(start) and start == signature.bytes
-}
-
-// Replaces a file all at once or not at all. A device, such as a terminal, is written directly.
-fn save(out: Path, file: [u8]) fails Failure | io.Error {
-  claim never uses files except [files.read, io.save, io.save_with]
-  claim before io.save(path, bytes, _) { path == out and bytes == file }
-  claim before io.save_with(path, _, _) { path == out }
-  claim if succeeds { io.save returned _ or io.save_with returned _ }
-
-  existing = io.stat(out)
-  if existing is some(place) and place.kind is not :file { return io.save(out, file) }
-
-  // No save follows a link to a descriptor, such as /proc/self/fd/3.
-  if existing is not none {
-    _ = file_details.resolve_link(out) catch io.Error { reason: :denied, .. } {
-      fail not_its_own_name()
-    }
-  }
-
-  // Where io.save would write in place, as for /dev/fd/3, this fails with `invalid`.
-  io.save_with(out, add => add(file)) catch io.Error { reason: :invalid, .. } {
-    if existing is none { fail io.error(out, :missing) }
-    fail not_its_own_name()
-  }
-}
-
-fn not_its_own_name() -> Failure {
-  Failure {
-    exit: :cannot_start,
-    message: "--out can't be replaced all at once by that path, so give the file's own name",
-  }
 }
 
 // Enough lines to keep every core busy.
