@@ -4,74 +4,15 @@ import io
 import system
 import unix { Stderr }
 import ./battery { Battery }
-import ./breakpoints { Precision }
-import ./energy { Truck, max_charge, max_rate }
 import ./failure { Exit, Failure }
 import ./network { Network }
 import ./network_file
+import ./command_line { Command, Drive, Pack, choose_truck }
 import ./output { print_rows, print_summary }
 import ./report
 import ./saving { save }
 import ./survey
-import ./terrain { max_sample_height }
 import ./trip { Step }
-
-// Compresses the heights of a road network, without making any road look cheaper to drive.
-type Command =
-  | pack(roads: cli.FileOrDash, Pack)  // compress height samples, and report the change in energy
-  | unpack(network: cli.FileOrDash)    // print a compact network as text
-  // tell whether the battery lasts a trip
-  | drive(network: cli.FileOrDash, trip: cli.FileOrDash, Drive)
-
-data Pack {
-  out: cli.File,          // where to write the compact network
-  flat: Rate,             // energy used for each kilometre on the level, in Wh
-  climb: Rate,            // energy used for each metre climbed, in Wh
-  regen: Rate,            // energy recovered for each metre descended, in Wh
-  tolerance: Margin = 1,  // how far a road may be from its samples, in metres
-  step: Margin = 0.1,     // heights are rounded to a multiple of this, in metres
-}
-  where regen < climb, "--regen has to be less than --climb",
-    step <= 2 * tolerance, "--step can't be more than twice --tolerance"
-
-data Drive {
-  battery: Charge,      // the battery's capacity, in Wh
-  charge: Charge,       // what it holds at the start, in Wh
-  reserve: Charge = 0,  // the least that it may fall to, in Wh
-  flat: Rate?,          // Wh used for each kilometre on the level (the network's by default)
-  climb: Rate?,         // Wh used for each metre climbed (the network's by default)
-  regen: Rate?,         // Wh recovered for each metre descended (the network's by default)
-}
-  where battery > 0, "--battery has to be more than 0",
-    charge <= battery, "--charge can't be more than --battery",
-    reserve <= battery, "--reserve can't be more than --battery",
-    not (regen is some(gained) and climb is some(spent) and gained >= spent),
-    "--regen has to be less than --climb"
-
-type Thousandths = Decimal(3)
-type Rate = Thousandths where 0 <= it.units <= max_rate, "has to be from 0 to 100000"
-type Charge = Thousandths where 0 <= it.units <= max_charge, "has to be from 0 to 100000000"
-type Margin = Thousandths where 1 <= it.units <= max_sample_height, "has to be from 0.001 to 100000"
-
-Command is cli.Cli
-
-Pack is cli.Cli {
-  out as "-o --out FILE",
-  flat as "--flat WH",
-  climb as "--climb WH",
-  regen as "--regen WH",
-  tolerance as "--tolerance M",
-  step as "--step M"
-}
-
-Drive is cli.Cli {
-  battery as "--battery WH",
-  charge as "--charge WH",
-  reserve as "--reserve WH",
-  flat as "--flat WH",
-  climb as "--climb WH",
-  regen as "--regen WH"
-}
 
 // Only pack changes a file, and only by a save.
 claim never uses files except [files.read, pack]
@@ -129,9 +70,7 @@ fn pack(input: cli.FileOrDash, options: Pack) fails Failure {
     }
   }
 
-  truck = Truck { flat: options.flat.units, climb: options.climb.units, regen: options.regen.units }
-  precision = Precision { step: options.step.units, tolerance: options.tolerance.units }
-  compressed = network.compress(surveyed, precision, truck)
+  compressed = network.compress(surveyed, options.to_precision(), options.to_truck())
   file = network_file.encode(compressed)
   save(options.out.path(), file)
 
@@ -245,37 +184,13 @@ fn drive(network_input: cli.FileOrDash, trip_input: cli.FileOrDash, options: Dri
   compressed = read_network(network_input, "drive on")
   truck = choose_truck(options, compressed.truck)
   steps = read_trip(trip_input, compressed)
-  battery = Battery { capacity: options.battery.units, reserve: options.reserve.units }
+  battery = options.to_battery()
   outcome = battery.judge(options.charge.units, trip.loads(steps, compressed, truck))
   held_back = trip.held_back(steps, compressed, truck)
 
   print_rows(print => report.write_trip(steps, outcome.levels, compressed, print))
   print_summary(report.trip_summary(steps, outcome, held_back, compressed))
   outcome.first_failure is none
-}
-
-// A rate that's left out keeps the network's own value.
-fn choose_truck(options: Drive, packed_for: Truck) -> Truck fails Failure {
-  claim succeeds
-    == ((options.regen?.units else packed_for.regen) < (options.climb?.units else packed_for.climb))
-  claim if succeeds {
-    result.flat == (options.flat?.units else packed_for.flat)
-      and result.climb == (options.climb?.units else packed_for.climb)
-      and result.regen == (options.regen?.units else packed_for.regen)
-  }
-
-  flat = options.flat?.units else packed_for.flat
-  climb = options.climb?.units else packed_for.climb
-  regen = options.regen?.units else packed_for.regen
-  if regen >= climb {
-    rates = "{report.thousandths(regen)} and {report.thousandths(climb)}"
-    fail Failure {
-      exit: :cannot_start,
-      message: "--regen has to be less than --climb, but on this network they're {rates}",
-    }
-  }
-
-  Truck { flat, climb, regen }
 }
 
 fn read_trip(input: cli.FileOrDash, compressed: Network) -> List<Step> fails Failure {
