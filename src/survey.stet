@@ -2,6 +2,7 @@
 //
 //   ROAD FROM TO DISTANCE:HEIGHT DISTANCE:HEIGHT …
 import parallel
+import ./scanner { Scanner }
 import ./terrain { Point, is_sample_height, is_surveyed, max_distance, max_sample_height }
 
 pub type Id = Int where it >= 0
@@ -106,22 +107,12 @@ pub fn each_line<E>(input: [u8], handle: fn(Int, [[u8]]) fails E) fails BadLine 
   ended = end_of_whole_lines(text)
   lines = text[..ended].lines()
   for i, line in lines {
-    var scanner = Scanner.of(line, i + 1), words = List<[u8]>()
+    var scanner = Scanner(without_comment(line, i + 1)), words = List<[u8]>()
     while scanner.start_word() { words.push(scanner.finish_word()) }
     if not words.is_empty() { handle(i + 1, words) }
   }
 
   refuse_unended(text[ended..], lines.size + 1)
-}
-
-// Reads a number that's written as a survey's are, and returns its thousandths. Returns none if
-// the word is anything else, or they aren't from 0 to the limit.
-pub fn parse_thousandths(word: [u8], limit: Size) -> Int? {
-  claim if result is some(count) { 0 <= count <= limit }
-
-  var scanner = Scanner { text: word }
-  count = scanner.millimetres(limit, :bad_sample) catch _ { return none }
-  if count >= 0 and scanner.at == word.size { count } else { none }
 }
 
 const byte_order_mark: [u8] = [0xef, 0xbb, 0xbf]
@@ -145,9 +136,9 @@ fn parse_line(line: [u8], number: Int) -> Road? fails BadLine {
   claim never panics
   claim terminates
 
-  var scanner = Scanner.of(line, number)
+  var scanner = Scanner(without_comment(line, number))
   if not scanner.start_word() { return none }
-  scanner.road() catch problem {
+  read_road(edit scanner) catch problem {
     fail BadLine { line: number, column: scanner.word_start + 1, problem }
   }
 }
@@ -159,24 +150,22 @@ fn refuse_lone_cr(line: [u8], number: Int) fails BadLine {
   }
 }
 
-type Scanner { text: [u8], at: Size = 0, word_start: Size = 0 }
-
-// Scans the part of the line that's before any comment.
-fn Scanner.of(line: [u8], number: Int) -> Scanner fails BadLine {
+// Returns the part of the line that's before any comment.
+fn without_comment(line: [u8], number: Int) -> [u8] fails BadLine {
   refuse_lone_cr(line, number)
-  Scanner { text: line[..line.find_or_end('#')] }
+  line[..line.find_or_end('#')]
 }
 
-fn Scanner.road(edit self) -> Road fails Problem {
-  id = @id()
-  from = @id()
-  to = @id()
+fn read_road(edit scanner: Scanner) -> Road fails Problem {
+  id = read_id(edit scanner)
+  from = read_id(edit scanner)
+  to = read_id(edit scanner)
   var samples = List<Point>()
-  samples.reserve(@text.count(byte => byte == ':'))
-  while @start_word() {
-    decreases max(@text.size - @at, 0)
+  samples.reserve(scanner.text.count(byte => byte == ':'))
+  while scanner.start_word() {
+    decreases max(scanner.text.size - scanner.at, 0)
 
-    sample = @sample()
+    sample = read_sample(edit scanner)
     if samples.last() is some(previous) {
       if sample.distance <= previous.distance { fail :out_of_order }
     } else if sample.distance != 0 {
@@ -190,73 +179,32 @@ fn Scanner.road(edit self) -> Road fails Problem {
   Road(id, from, to, samples)
 }
 
-fn Scanner.id(edit self) -> Id fails Problem {
-  _ = @start_word()
-  @finish_word().parse_digits(10) else fail :bad_id
+fn read_id(edit scanner: Scanner) -> Id fails Problem {
+  _ = scanner.start_word()
+  scanner.finish_word().parse_digits(10) else fail :bad_id
 }
 
-inline fn Scanner.sample(edit self) -> Point fails Problem {
-  claim if succeeds { is_sample_height(result.height) and @at > old @at }
+inline fn read_sample(edit scanner: Scanner) -> Point fails Problem {
+  claim if succeeds {
+    is_sample_height(result.height) and scanner.at > old scanner.at
+  }
 
-  distance = @millimetres(max_distance, :bad_distance)
+  distance = read_millimetres(edit scanner, max_distance, :bad_distance)
   if distance < 0 { fail :bad_distance }
-  if not @accept(':') { fail :bad_sample }
-  height = @millimetres(max_sample_height, :bad_height)
-  if not @is_at_word_end() { fail :bad_sample }
+  if not scanner.accept(':') { fail :bad_sample }
+  height = read_millimetres(edit scanner, max_sample_height, :bad_height)
+  if not scanner.is_at_word_end() { fail :bad_sample }
   Point { distance: u32(distance), height: i32(height) }
 }
 
-// Reads a number of metres, exactly. It fails with `out_of_range` beyond the limit, on either side.
-inline fn Scanner.millimetres(edit self, limit: Int, out_of_range: Problem) -> Int fails Problem {
-  claim if succeeds { -limit <= result <= limit and @at > old @at }
-
-  is_negative = @accept('-')
-  var metres = @digit() else fail :bad_sample
-  while @digit() is some(digit) {
-    metres = 10 * metres + digit
-    if metres > limit { fail out_of_range }
-  }
-
-  var size = 1000 * metres
-  if @accept('.') {
-    size += 100 * (@digit() else fail :bad_sample)
-    if @digit() is some(digit) { size += 10 * digit }
-    if @digit() is some(digit) { size += digit }
-    while @digit() is some(digit) {
-      if digit != 0 { fail :too_precise }
+// Reads a number of metres. It fails with `out_of_range` beyond the limit, on either side.
+inline fn read_millimetres(edit scanner: Scanner, limit: Int, out_of_range: Problem) -> Int
+    fails Problem {
+  scanner.thousandths(limit) catch e {
+    fail match e {
+      :malformed => Problem.bad_sample
+      :too_precise => Problem.too_precise
+      :out_of_range => out_of_range
     }
   }
-
-  if size > limit { fail out_of_range }
-  if is_negative { -size } else { size }
 }
-
-inline fn Scanner.digit(edit self) -> Int? {
-  byte = try @text.get(@at)
-  if not byte.is_digit() { return none }
-  @at += 1
-  Int(byte - '0')
-}
-
-inline fn Scanner.accept(edit self, byte: u8) -> Bool {
-  if @text.get(@at) != byte { return false }
-  @at += 1
-  true
-}
-
-// Moves to the next word, and returns false if there's none.
-inline fn Scanner.start_word(edit self) -> Bool {
-  while @at < @text.size and is_blank(@text[@at]) { @at += 1 }
-  @word_start = @at
-  @at < @text.size
-}
-
-// Moves to the end of the word that was started, and returns it.
-inline fn Scanner.finish_word(edit self) -> [u8] {
-  while not @is_at_word_end() { @at += 1 }
-  @text[@word_start..@at]
-}
-
-inline fn Scanner.is_at_word_end(self) -> Bool { @at >= @text.size or is_blank(@text[@at]) }
-
-inline fn is_blank(byte: u8) -> Bool { byte == ' ' or byte == '\t' }

@@ -121,19 +121,3 @@ test "other input has a survey's comments, spacing and line endings" {
   expect words_by_line("a\nb\r") fails BadLine { line: 2, column: 2, problem: :lone_cr }
   expect words_by_line("a\n\n ") fails BadLine { line: 3, column: 2, problem: :cut_short }
 }
-
-test parse_thousandths {
-  "0", 9000                       => 0
-  "1.5", 9000                     => 1500
-  "1.23400", 9000                 => 1234
-  "9", 9000                       => 9000
-  "9.001", 9000                   => none
-  "99999999999999999999999", 9000 => none
-  "-0.001", 9000                  => none
-  "1.2345", 9000                  => none
-  "1e0", 9000                     => none
-  "+5", 9000                      => none
-  ".5", 9000                      => none
-  "5.", 9000                      => none
-  "", 9000                        => none
-}

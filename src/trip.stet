@@ -6,6 +6,7 @@ import ./energy {
   Charge, Truck, has_higher_ratio, max_charge, milliwatt_hour, model_energy, worst_slope_energy,
 }
 import ./network { Network }
+import ./scanner { parse_thousandths }
 import ./survey { Id }
 import ./terrain { Point, Terrain, length_of, total_climb, total_descent }
 
@@ -106,8 +107,7 @@ fn parse_instruction(words: [[u8]]) -> Instruction fails Problem {
   match words {
     ["start", id] => :start(id.parse_digits(10) else fail :bad_id)
     ["road", id] => :road(id.parse_digits(10) else fail :bad_id)
-    ["charge", amount] =>
-      :charge(survey.parse_thousandths(amount, max_charge) else fail :bad_charge)
+    ["charge", amount] => :charge(parse_thousandths(amount, max_charge) else fail :bad_charge)
     else => fail :malformed
   }
 }
