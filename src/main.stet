@@ -5,6 +5,7 @@ import system
 import unix { Stderr }
 import ./battery { Battery }
 import ./failure { Exit, Failure }
+import ./lines
 import ./network { Network }
 import ./network_file
 import ./command_line { Command, Drive, Pack, choose_truck }
@@ -64,6 +65,7 @@ fn pack(input: cli.FileOrDash, options: Pack) fails Failure {
   surveyed = read_survey(io.reader_or_stdin(input.path())) catch e {
     fail match e {
       io.Error(reason) => Failure { exit: :cannot_start, message: "{reason}" }
+      lines.BadEnding(line) => Failure { exit: :bad_input, message: "{line}" }
       survey.BadLine(line) => Failure { exit: :bad_input, message: "{line}" }
       survey.NoRoads(reason) => Failure { exit: :bad_input, message: "{reason}" }
       survey.RepeatedRoad(road) => Failure { exit: :bad_input, message: "{road}" }

@@ -2,6 +2,7 @@
 //
 //   ROAD FROM TO DISTANCE:HEIGHT DISTANCE:HEIGHT …
 import parallel
+import ./lines { BadEnding }
 import ./scanner { Scanner }
 import ./terrain { Point, is_sample_height, is_surveyed, max_distance, max_sample_height }
 
@@ -28,8 +29,6 @@ pub spec fn roads_in_order(roads: [Road]) -> Bool {
 }
 
 pub table Problem | message: Str {
-  lone_cr         | "a line has to end with LF or CR LF, not a lone CR"
-  cut_short       | "this line has no line ending, so the input may have been cut short"
   bad_id          | "expected the ids of a road and its two junctions, each from 0 to 2^63 - 1"
   bad_sample      | "expected DISTANCE:HEIGHT, as in 25:103.4"
   too_precise     | "a number can't be finer than a millimetre"
@@ -63,23 +62,21 @@ pub type Parser { pub readonly roads: List<Road> = [], lines_read: Int = 0 }
 pub fn Parser.new() -> Parser { Parser {} }
 
 // A batch that stops partway through a line is refused as cut short, unless an earlier line is bad.
-pub fn Parser.add_lines(edit self, batch: [u8]) fails BadLine {
+pub fn Parser.add_lines(edit self, batch: [u8]) fails BadEnding | BadLine {
   // Only an empty batch, or a byte order mark before any road, is accepted without a line ending.
   claim if succeeds and batch.last() != '\n' {
     @roads == old @roads and (batch.is_empty() or @roads.is_empty())
   }
 
-  text = if @lines_read == 0 { without_byte_order_mark(batch) } else { batch }
-  ended = end_of_whole_lines(text)
-  lines = text[..ended].lines()
-  first_line = @lines_read + 1
-  parsed = parallel.filled_by(lines.size, i => parse_line(lines[i], first_line + i))
-  for road in take parsed {
-    if take road is some(found) { @roads.push(found) }
-  }
+  lines.with_whole_lines(batch, @lines_read, whole => {
+    first_line = @lines_read + 1
+    parsed = parallel.filled_by(whole.size, i => parse_line(whole[i], first_line + i))
+    for road in take parsed {
+      if take road is some(found) { @roads.push(found) }
+    }
 
-  @lines_read += lines.size
-  refuse_unended(text[ended..], @lines_read + 1)
+    @lines_read += whole.size
+  })
 }
 
 // Returns the roads in order of their ids.
@@ -100,60 +97,16 @@ pub fn Parser.finish(take self) -> List<Road> fails NoRoads | RepeatedRoad {
   roads
 }
 
-// Reads another kind of input by a survey's rules for comments, spacing and line endings. `handle`
-// is given the number and the words of each line that has any.
-pub fn each_line<E>(input: [u8], handle: fn(Int, [[u8]]) fails E) fails BadLine | E {
-  text = without_byte_order_mark(input)
-  ended = end_of_whole_lines(text)
-  lines = text[..ended].lines()
-  for i, line in lines {
-    var scanner = Scanner(without_comment(line, i + 1)), words = List<[u8]>()
-    while scanner.start_word() { words.push(scanner.finish_word()) }
-    if not words.is_empty() { handle(i + 1, words) }
-  }
-
-  refuse_unended(text[ended..], lines.size + 1)
-}
-
-const byte_order_mark: [u8] = [0xef, 0xbb, 0xbf]
-
-fn without_byte_order_mark(text: [u8]) -> [u8] { text.strip_prefix(byte_order_mark) else text }
-
-fn end_of_whole_lines(text: [u8]) -> Size {
-  if text.find_last('\n') is some(line_end) { line_end + 1 } else { 0 }
-}
-
-// What's left of a line may read as a different road, or have a mistake that the cut made.
-fn refuse_unended(rest: [u8], number: Int) fails BadLine {
-  if not rest.is_empty() {
-    refuse_lone_cr(rest, number)
-    fail BadLine { line: number, column: rest.size + 1, problem: :cut_short }
-  }
-}
-
 // Returns none for a line that's blank, or is only a comment.
-fn parse_line(line: [u8], number: Int) -> Road? fails BadLine {
+fn parse_line(line: [u8], number: Int) -> Road? fails BadEnding | BadLine {
   claim never panics
   claim terminates
 
-  var scanner = Scanner(without_comment(line, number))
+  var scanner = lines.scan(line, number)
   if not scanner.start_word() { return none }
   read_road(edit scanner) catch problem {
     fail BadLine { line: number, column: scanner.word_start + 1, problem }
   }
-}
-
-// An editor would start a new line there, so a comment mustn't run on over the roads after it.
-fn refuse_lone_cr(line: [u8], number: Int) fails BadLine {
-  if line.find('\r') is some(at) {
-    fail BadLine { line: number, column: at + 1, problem: :lone_cr }
-  }
-}
-
-// Returns the part of the line that's before any comment.
-fn without_comment(line: [u8], number: Int) -> [u8] fails BadLine {
-  refuse_lone_cr(line, number)
-  line[..line.find_or_end('#')]
 }
 
 fn read_road(edit scanner: Scanner) -> Road fails Problem {

@@ -20,7 +20,7 @@ test "the largest numbers are accepted" {
 }
 
 fn problem_in(line: Str) -> (Int, Problem)? {
-  _ = parse_line(line, 1) catch e { return (e.column, e.problem) }
+  _ = parse_line(line, 1) catch BadLine(e) { return (e.column, e.problem) }
   none
 }
 
@@ -55,8 +55,8 @@ test "lines are counted across batches, and the first bad one is reported" {
 }
 
 test "a byte order mark isn't part of an unended first line, unless it's cut too" {
-  expect parse("\u{feff}1 2") fails BadLine { line: 1, column: 4, problem: :cut_short }
-  expect parse([0xef, 0xbb]) fails BadLine { line: 1, column: 3, problem: :cut_short }
+  expect parse("\u{feff}1 2") fails BadEnding { line: 1, column: 4, problem: :cut_short }
+  expect parse([0xef, 0xbb]) fails BadEnding { line: 1, column: 3, problem: :cut_short }
 }
 
 test "a road can't be given twice" {
@@ -103,21 +103,4 @@ test "every road that an editor would show is read, or the input is refused" (
   }
 
   expect roads.map(road => Int(road.id)) == ids
-}
-
-fn words_by_line(input: [u8]) -> List<Text> {
-  var lines = List<Text>()
-  each_line(input, (number, words) => {
-    lines.push("{number}: {words.map(word => word.utf8_lossy()).join("|")}")
-  })
-
-  lines
-}
-
-test "other input has a survey's comments, spacing and line endings" {
-  expect words_by_line("\u{feff} a\t b#c\r\n\n # d\ne\u{c}f \n") == ["1: a|b", "4: e\u{c}f"]
-  expect words_by_line("\u{feff}").is_empty()
-  expect words_by_line("a\n# b\rc\n") fails BadLine { line: 2, column: 4, problem: :lone_cr }
-  expect words_by_line("a\nb\r") fails BadLine { line: 2, column: 2, problem: :lone_cr }
-  expect words_by_line("a\n\n ") fails BadLine { line: 3, column: 2, problem: :cut_short }
 }

@@ -5,6 +5,7 @@ import ./battery { Load }
 import ./energy {
   Charge, Truck, has_higher_ratio, max_charge, milliwatt_hour, model_energy, worst_slope_energy,
 }
+import ./lines { BadEnding, each_line }
 import ./network { Network }
 import ./scanner { parse_thousandths }
 import ./survey { Id }
@@ -69,13 +70,13 @@ spec fn is_connected(steps: [Step], network: Network) -> Bool {
 }
 
 // Each line is followed as it's read, so the first bad one is reported, whatever is wrong with it.
-pub fn read(text: [u8], network: Network) -> List<Step> fails survey.BadLine | BadStep | NoRoads {
+pub fn read(text: [u8], network: Network) -> List<Step> fails BadEnding | BadStep | NoRoads {
   claim if succeeds {
     is_connected(result, network) and result.any(step => step.action is :drive(_))
   }
 
   var steps = List<Step>(), at: Size? = none
-  survey.each_line(text, (line, words) => {
+  each_line(text, (line, words) => {
     invariant is_connected(steps, network)
     invariant if steps.last() is some(last) { at == last.junction }
 

@@ -50,7 +50,7 @@ test mistake_in {
 test "the first bad line is reported, whatever is wrong with a later one" {
   later = each("road 9\n", "nonsense\n", "# a\rb\n", "road 1")
   expect mistake_in("start 10\nroad 2\n{later}") == (2, :out_of_reach(2, 10))
-  expect read("start 10\n#\r \nroad 2\n", small_network()) fails survey.BadLine {
+  expect read("start 10\n#\r \nroad 2\n", small_network()) fails BadEnding {
     line: 2,
     problem: :lone_cr,
     ..,
@@ -59,7 +59,7 @@ test "the first bad line is reported, whatever is wrong with a later one" {
 
 test "an unended last line is cut short, whatever it says" {
   last = each("road 1", "road 9", "ro", "# the dep", " ")
-  expect read("start 10\n{last}", small_network()) fails survey.BadLine {
+  expect read("start 10\n{last}", small_network()) fails BadEnding {
     line: 2,
     problem: :cut_short,
     ..,
