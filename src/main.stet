@@ -5,7 +5,6 @@ import system
 import unix { Stderr }
 import ./battery { Battery }
 import ./failure { Exit, Failure }
-import ./lines
 import ./network { Network }
 import ./network_file
 import ./command_line { Command, Drive, Pack, choose_truck }
@@ -31,7 +30,7 @@ fn pack(input: cli.FileOrDash, options: Pack) fails Failure {
 
   // The roads that were read are compressed, with the truck and the precision that were asked for.
   claim before network.compress(roads, precision, truck) {
-    (any read_survey(_) returned read { read == roads })
+    (any survey.read(_) returned read { read == roads })
       and (truck.flat, truck.climb, truck.regen)
         == (options.flat.units, options.climb.units, options.regen.units)
       and (precision.step, precision.tolerance) == (options.step.units, options.tolerance.units)
@@ -62,16 +61,7 @@ fn pack(input: cli.FileOrDash, options: Pack) fails Failure {
   claim if succeeds { last Stderr.write(_) returned :done }
   claim before print_summary(text) { report.summary(_, _, _) returned text }
 
-  surveyed = read_survey(io.reader_or_stdin(input.path())) catch e {
-    fail match e {
-      io.Error(reason) => Failure { exit: :cannot_start, message: "{reason}" }
-      lines.BadEnding(line) => Failure { exit: :bad_input, message: "{line}" }
-      survey.BadLine(line) => Failure { exit: :bad_input, message: "{line}" }
-      survey.NoRoads(reason) => Failure { exit: :bad_input, message: "{reason}" }
-      survey.RepeatedRoad(road) => Failure { exit: :bad_input, message: "{road}" }
-    }
-  }
-
+  surveyed = read_survey(input)
   compressed = network.compress(surveyed, options.to_precision(), options.to_truck())
   file = network_file.encode(compressed)
   save(options.out.path(), file)
@@ -80,42 +70,10 @@ fn pack(input: cli.FileOrDash, options: Pack) fails Failure {
   print_summary(report.summary(surveyed, compressed, file.size))
 }
 
-// Enough lines to keep every core busy.
-const batch_size = 1 << 22
-
-fn read_survey(take reader: io.Reader) -> List<survey.Road> {
-  proved require reader.position() == 0, reader.end == system.no_limit
-  claim never uses files except [files.read]
-  claim if succeeds { result.size > 0 and survey.roads_in_order(result) }
-
-  // No input is believed, however long it is, unless it stops at the end of a line.
-  claim every input: List<u8> {
-    if succeeds and io.holds(reader.name, input) { input.last() == '\n' }
+fn read_survey(input: cli.FileOrDash) -> List<survey.Road> fails Failure {
+  survey.read(io.reader_or_stdin(input.path())) catch e {
+    fail Failure { exit: if e is io.Error(_) { :cannot_start } else { :bad_input }, message: "{e}" }
   }
-
-  var parser = survey.Parser(), wanted = batch_size
-  while reader.fill(wanted) >= wanted {
-    invariant reader.name == old reader.name and reader.end == system.no_limit
-
-    // Every road so far came from the bytes that were skipped, and those end with a line ending.
-    invariant reader.position() > 0 or parser.roads.is_empty()
-    invariant every input: List<u8> {
-      if io.holds(reader.name, input) and reader.position() > 0 {
-        input.get(reader.position() - 1) == '\n'
-      }
-    }
-
-    if reader.buffered().find_last('\n') is some(line_end) {
-      parser.add_lines(reader.buffered()[..line_end + 1])
-      reader.skip(line_end + 1)
-      wanted = batch_size
-    } else {
-      wanted *= 2  // One line is longer than the batch.
-    }
-  }
-
-  parser.add_lines(reader.buffered())
-  parser.finish()
 }
 
 // `purpose` is for the message, as in "can't unpack FILE".

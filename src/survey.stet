@@ -1,7 +1,9 @@
 // Reads the height samples. Each line is one road, with its distances and heights in metres:
 //
 //   ROAD FROM TO DISTANCE:HEIGHT DISTANCE:HEIGHT …
+import io
 import parallel
+import system
 import ./lines { BadEnding }
 import ./scanner { Scanner }
 import ./terrain { Point, is_sample_height, is_surveyed, max_distance, max_sample_height }
@@ -53,6 +55,45 @@ RepeatedRoad is Shown {
 
 NoRoads is Shown {
   fn text(self) -> Text { "the input has no roads" }
+}
+
+// Enough lines to keep every core busy.
+const batch_size = 1 << 22
+
+// Returns the roads in order of their ids.
+pub fn read(take reader: io.Reader) -> List<Road> {
+  proved require reader.position() == 0, reader.end == system.no_limit
+  claim never uses files except [files.read]
+  claim if succeeds { result.size > 0 and roads_in_order(result) }
+
+  // No input is believed, however long it is, unless it stops at the end of a line.
+  claim every input: List<u8> {
+    if succeeds and io.holds(reader.name, input) { input.last() == '\n' }
+  }
+
+  var parser = Parser(), wanted = batch_size
+  while reader.fill(wanted) >= wanted {
+    invariant reader.name == old reader.name and reader.end == system.no_limit
+
+    // Every road so far came from the bytes that were skipped, and those end with a line ending.
+    invariant reader.position() > 0 or parser.roads.is_empty()
+    invariant every input: List<u8> {
+      if io.holds(reader.name, input) and reader.position() > 0 {
+        input.get(reader.position() - 1) == '\n'
+      }
+    }
+
+    if reader.buffered().find_last('\n') is some(line_end) {
+      parser.add_lines(reader.buffered()[..line_end + 1])
+      reader.skip(line_end + 1)
+      wanted = batch_size
+    } else {
+      wanted *= 2  // One line is longer than the batch.
+    }
+  }
+
+  parser.add_lines(reader.buffered())
+  parser.finish()
 }
 
 // Takes the input a batch of lines at a time, so that its text is never all in memory.
