@@ -15,11 +15,7 @@ pub type Energy = i128 where it >= 0
 pub data Load { cost: Energy, recovery: Energy, is_road: Bool }
 
 pub fn Load.of_road(truck: Truck, drive: Terrain, packed_for: Truck) -> Load {
-  Load {
-    cost: i128(truck.flat) * drive.length + 1000 * i128(truck.climb) * drive.climb,
-    recovery: truck.sure_recovery(drive, packed_for),
-    is_road: true,
-  }
+  Load { cost: truck.cost(drive), recovery: truck.sure_recovery(drive, packed_for), is_road: true }
 }
 
 pub fn Load.of_stop(added: Charge) -> Load {

@@ -18,11 +18,16 @@ pub type Charge = Int where 0 <= it <= max_charge
 // Energies are worked out in nanowatt-hours, in which they're exact.
 pub const milliwatt_hour = 1_000_000
 
+// A rate for each kilometre times a distance in millimetres is in nanowatt-hours already. A rate
+// for each metre has to be multiplied by this first.
+const metres_per_kilometre = 1000
+
 // `flat` is spent on each kilometre and `climb` on each metre gained. `regen` is recovered from
 // each metre lost.
 pub data Truck { flat: Rate, climb: Rate, regen: Rate } where regen < climb
 
-// The model itself, in nanowatt-hours. It's negative if the drive charges the battery.
+// The model itself, in nanowatt-hours. It's negative if the drive charges the battery. Its 1000 is
+// the metres in a kilometre, written out so that it checks the code's constant.
 pub spec fn model_energy(truck: Truck, length: Int, climb: Int, descent: Int) -> Int {
   truck.flat * length + 1000 * (truck.climb * climb - truck.regen * descent)
 }
@@ -48,8 +53,20 @@ pub spec fn covers(truck: Truck, coded: Terrain, hills: Int, surveyed: Terrain) 
 pub fn Truck.energy(self, drive: Terrain) -> i128 {
   claim result == model_energy(self, drive.length, drive.climb, drive.descent)
 
-  slopes = i128(@climb) * drive.climb - i128(@regen) * drive.descent
-  i128(@flat) * drive.length + 1000 * slopes
+  @cost(drive) - @full_recovery(drive)
+}
+
+// Returns what the drive's length and its climbing take, in nanowatt-hours.
+pub fn Truck.cost(self, drive: Terrain) -> i128 {
+  i128(@flat) * drive.length + over_height(@climb, drive.climb)
+}
+
+// Returns what this truck recovers if all of the descent is real, in nanowatt-hours.
+pub fn Truck.full_recovery(self, drive: Terrain) -> i128 { over_height(@regen, drive.descent) }
+
+// Returns what a rate for each metre comes to over this height, in nanowatt-hours.
+fn over_height(rate: Rate, millimetres: Int) -> i128 {
+  metres_per_kilometre * i128(rate) * millimetres
 }
 
 // Whether `truck` gets back more of what it spends on a climb than `other` does.
@@ -66,9 +83,6 @@ pub spec fn worst_slope_energy(truck: Truck, climb: Int, descent: Int, packed_fo
     (slopes * truck.climb).ceil_div(packed_for.climb)
   }
 }
-
-// Returns what this truck recovers if all of the descent is real, in nanowatt-hours.
-pub fn Truck.full_recovery(self, drive: Terrain) -> i128 { 1000 * i128(@regen) * drive.descent }
 
 // Returns what this truck can count on recovering from a compressed road, in nanowatt-hours.
 //
@@ -96,7 +110,7 @@ pub fn Truck.sure_recovery(self, drive: Terrain, packed_for: Truck) -> i128 {
     (-slopes * @regen).floor_div(packed_for.regen)
   }
 
-  1000 * i128(@climb) * drive.climb + least_gain
+  over_height(@climb, drive.climb) + least_gain
 }
 
 // Returns the fewest steps of hidden climbing that make `coded` cost as much as `surveyed`, both
@@ -121,11 +135,11 @@ pub fn Truck.hidden_steps_needed(self, coded: Terrain, surveyed: Terrain, step: 
   shortfall = max(forward, backward)
   if shortfall <= 0 { return 0 }
 
-  energy_per_step = 1000 * i128(@climb - @regen) * step
+  energy_per_step = over_height(@climb - @regen, step)
   proof shortfall_is_bounded(self, coded, surveyed)
   proof quotient_is_bounded(
     shortfall,
-    1000 * (@climb - @regen),
+    metres_per_kilometre * (@climb - @regen),
     step,
     max_hidden - max_sample_height,
   )
