@@ -3,11 +3,12 @@
 // needn't be the truck that the network was packed for.
 import ./battery { Battery, Load }
 import ./breakpoints { Precision }
+import ./demand { Course, are_loads_of, cost_of, course_of, course_over, is_load_of, recovery_of }
 import ./energy { Truck, covering_serves_any_truck, milliwatt_hour, model_energy }
 import ./network { Network, stands_for }
 import ./survey
 import ./terrain { Point, goes_forward }
-import ./trip { Step, are_loads_of, climb_and_descent, cost_of, is_load_of, recovery_of }
+import ./trip { Step }
 
 // The energy for the straight line from one sample to its neighbor.
 spec fn energy_between(truck: Truck, from: Point, to: Point) -> Int {
@@ -143,34 +144,55 @@ proof fn packing_keeps_the_load(
   require step.action is :drive(leg)
     and stands_for(network.roads[leg.road], surveyed, network.junctions, precision, network.truck)
   claim if step.action is :drive(leg) {
-    cost = cost_of(truck, surveyed.samples, 0, leg.is_backward)
-    recovery = recovery_of(truck, surveyed.samples, 0, leg.is_backward)
-    load.cost >= cost and load.cost - load.recovery >= cost - recovery
+    real = course_over(surveyed.samples, 0, leg.is_backward)
+    load.cost >= cost_of(truck, real)
+      and load.cost - load.recovery >= cost_of(truck, real) - recovery_of(truck, real)
   }
 
-  if step.action is :drive(leg) {
-    profile = network.roads[leg.road].profile
+  if step.action is :drive(leg) and course_of(leg, network) is some(coded) {
+    real = course_over(surveyed.samples, 0, leg.is_backward)
+    prove model_energy(network.truck, coded.length, coded.climb, coded.descent)
+        >= model_energy(network.truck, real.length, real.climb, real.descent) by {
+      cases leg.is_backward
+    }
+
+    prove coded.length == real.length
     covering_serves_any_truck(
       truck,
       network.truck,
-      climb_and_descent(profile.points, profile.hidden.sum(), leg.is_backward),
-      climb_and_descent(surveyed.samples, 0, leg.is_backward),
+      (coded.climb, coded.descent),
+      (real.climb, real.descent),
     )
   }
 }
 
-// The cost and the recovery of the samples that the truck has passed.
-spec fn cost_so_far(samples: [Point], is_backward: Bool, passed: Int, truck: Truck) -> Int {
-  if not (0 <= passed < samples.size) { return 0 }
-  if not is_backward { return cost_of(truck, samples[..passed + 1], 0, false) }
-  cost_of(truck, samples, 0, true) - cost_of(truck, samples[..samples.size - passed], 0, true)
+// The drive over the samples that the truck has passed.
+spec fn course_so_far(samples: [Point], is_backward: Bool, passed: Int) -> Course {
+  if not (0 <= passed < samples.size) { return Course { length: 0, climb: 0, descent: 0 } }
+  if not is_backward { return course_over(samples[..passed + 1], 0, false) }
+  whole = course_over(samples, 0, true)
+  ahead = course_over(samples[..samples.size - passed], 0, true)
+  Course {
+    length: whole.length - ahead.length,
+    climb: whole.climb - ahead.climb,
+    descent: whole.descent - ahead.descent,
+  }
 }
 
-spec fn recovery_so_far(samples: [Point], is_backward: Bool, passed: Int, truck: Truck) -> Int {
-  if not (0 <= passed < samples.size) { return 0 }
-  if not is_backward { return recovery_of(truck, samples[..passed + 1], 0, false) }
-  recovery_of(truck, samples, 0, true)
-    - recovery_of(truck, samples[..samples.size - passed], 0, true)
+// Each sample adds just the straight line that leads to it.
+proof fn one_more_sample(samples: [Point], is_backward: Bool, passed: Int) {
+  require goes_forward(samples), 0 < passed < samples.size
+  claim {
+    to = if is_backward { samples.size - 1 - passed } else { passed }
+    from = if is_backward { to + 1 } else { to - 1 }
+    rise = samples[to].height - samples[from].height
+    before = course_so_far(samples, is_backward, passed - 1)
+    course_so_far(samples, is_backward, passed) == Course {
+      length: before.length + (Int(samples[to].distance) - samples[from].distance).abs(),
+      climb: before.climb + max(rise, 0),
+      descent: before.descent + max(-rise, 0),
+    }
+  }
 }
 
 // However a road's climbs and descents are really ordered, the truck does no worse than if it had
@@ -186,14 +208,15 @@ proof fn the_worst_order_is_a_bound(
 ) {
   require goes_forward(samples), 0 <= passed < samples.size
   require estimate <= real, estimate <= battery.capacity * milliwatt_hour
-  claim recovery_so_far(samples, is_backward, passed, truck) >= 0
+  claim recovery_of(truck, course_so_far(samples, is_backward, passed)) >= 0
   claim real_charge_on(samples, is_backward, passed, real, truck, battery)
     >= min(
       battery.capacity * milliwatt_hour,
-      estimate + recovery_so_far(samples, is_backward, passed, truck),
-    ) - cost_so_far(samples, is_backward, passed, truck)
+      estimate + recovery_of(truck, course_so_far(samples, is_backward, passed)),
+    ) - cost_of(truck, course_so_far(samples, is_backward, passed))
 
   if passed > 0 {
+    one_more_sample(samples, is_backward, passed)
     the_worst_order_is_a_bound(samples, is_backward, passed - 1, estimate, real, truck, battery)
   }
 }
@@ -205,7 +228,8 @@ proof fn part_costs_no_more_than_the_whole(
   truck: Truck,
 ) {
   require goes_forward(samples), 0 <= passed < samples.size
-  claim cost_so_far(samples, is_backward, passed, truck) <= cost_of(truck, samples, 0, is_backward)
+  claim cost_of(truck, course_so_far(samples, is_backward, passed))
+    <= cost_of(truck, course_over(samples, 0, is_backward))
   decreases samples.size - passed
 
   if passed + 1 < samples.size {

@@ -4,6 +4,7 @@ import io
 import system
 import unix { Stderr }
 import ./battery { Battery }
+import ./demand { Demand, are_loads_of }
 import ./failure { Exit, Failure }
 import ./network { Network }
 import ./network_file
@@ -105,7 +106,7 @@ fn drive(network_input: cli.FileOrDash, trip_input: cli.FileOrDash, options: Dri
       and last read_network(_, _) returned compressed
       and last read_trip(_, compressed) returned steps
       and last choose_truck(options, compressed.truck) returned truck
-      and trip.are_loads_of(loads, steps, compressed, truck)
+      and are_loads_of(loads, steps, compressed, truck)
   }
 
   // An impossible truck is refused before the trip is opened.
@@ -123,7 +124,8 @@ fn drive(network_input: cli.FileOrDash, trip_input: cli.FileOrDash, options: Dri
     read_trip(_, compressed) returned steps
       and Battery.judge(_, _, _) returned outcome
       and last choose_truck(options, compressed.truck) returned truck
-      and trip.held_back(steps, compressed, truck) returned held_back
+      and last Demand.of(steps, compressed, truck) returned demand
+      and held_back == demand.held_back
   }
 
   claim if succeeds {
@@ -145,11 +147,11 @@ fn drive(network_input: cli.FileOrDash, trip_input: cli.FileOrDash, options: Dri
   truck = choose_truck(options, compressed.truck)
   steps = read_trip(trip_input, compressed)
   battery = options.to_battery()
-  outcome = battery.judge(options.charge.units, trip.loads(steps, compressed, truck))
-  held_back = trip.held_back(steps, compressed, truck)
+  demand = Demand.of(steps, compressed, truck)
+  outcome = battery.judge(options.charge.units, demand.loads)
 
   print_rows(print => report.write_trip(steps, outcome.levels, compressed, print))
-  print_summary(report.trip_summary(steps, outcome, held_back, compressed))
+  print_summary(report.trip_summary(steps, outcome, demand.held_back, compressed))
   outcome.first_failure is none
 }
 

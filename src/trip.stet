@@ -1,15 +1,10 @@
 // Reads a trip, and follows it through a network. Its first line is `start JUNCTION`, and each of
 // the rest is `road ID` or `charge WH`.
-import parallel
-import ./battery { Load }
-import ./energy {
-  Charge, Truck, has_higher_ratio, max_charge, milliwatt_hour, model_energy, worst_slope_energy,
-}
+import ./energy { Charge, max_charge }
 import ./lines { BadEnding, each_line }
 import ./network { Network }
 import ./scanner { parse_thousandths }
 import ./survey { Id }
-import ./terrain { Point, Terrain, length_of, total_climb, total_descent }
 
 // `road` is a position in the network's list of roads.
 pub data Leg { road: Size, is_backward: Bool }
@@ -131,103 +126,4 @@ fn take_road(network: Network, id: Id, here: Size) -> (Leg, Size) fails Problem 
   }
 
   fail :out_of_reach(id, network.junctions[here].id)
-}
-
-// The energy model's two halves, for a drive over these points and these hills in one direction.
-pub spec fn cost_of(truck: Truck, points: [Point], hills: Int, is_backward: Bool) -> Int {
-  climb = if is_backward { total_descent(points) } else { total_climb(points) }
-  model_energy(truck, length_of(points), climb + hills, 0)
-}
-
-pub spec fn recovery_of(truck: Truck, points: [Point], hills: Int, is_backward: Bool) -> Int {
-  descent = if is_backward { total_climb(points) } else { total_descent(points) }
-  -model_energy(truck, 0, 0, descent + hills)
-}
-
-pub spec fn climb_and_descent(points: [Point], hills: Int, is_backward: Bool) -> (Int, Int) {
-  (up, down) = (total_climb(points) + hills, total_descent(points) + hills)
-  if is_backward { (down, up) } else { (up, down) }
-}
-
-// The same recovery, or the part of it that's certain, on a road that was packed for another truck.
-spec fn sure_recovery_of(
-  truck: Truck,
-  points: [Point],
-  hills: Int,
-  is_backward: Bool,
-  packed_for: Truck,
-) -> Int {
-  if not has_higher_ratio(truck, packed_for) {
-    return recovery_of(truck, points, hills, is_backward)
-  }
-
-  (climb, descent) = climb_and_descent(points, hills, is_backward)
-  model_energy(truck, 0, climb, 0) - worst_slope_energy(truck, climb, descent, packed_for)
-}
-
-pub spec fn is_load_of(load: Load, step: Step, network: Network, truck: Truck) -> Bool {
-  match step.action {
-    :charge(added) =>
-      not load.is_road and load.cost == 0 and load.recovery == added * milliwatt_hour
-    :drive(leg) => {
-      road = network.roads.get(leg.road) else return false
-      (points, hills) = (road.profile.points, road.profile.hidden.sum())
-      load.is_road
-        and load.cost == cost_of(truck, points, hills, leg.is_backward)
-        and load.recovery == sure_recovery_of(truck, points, hills, leg.is_backward, network.truck)
-    }
-  }
-}
-
-pub spec fn are_loads_of(loads: [Load], steps: [Step], network: Network, truck: Truck) -> Bool {
-  loads.size == steps.size and every i, step in steps { is_load_of(loads[i], step, network, truck) }
-}
-
-// Returns what each step asks of this truck's battery.
-pub fn loads(steps: [Step], network: Network, truck: Truck) -> List<Load> {
-  claim are_loads_of(result, steps, network, truck)
-
-  terrains = measure_roads(network)
-  steps.map(step => match step.action {
-    :drive(leg) => Load.of_road(truck, leg.terrain(terrains), network.truck)
-    :charge(added) => Load.of_stop(added)
-  })
-}
-
-// The truck's regen for all of a step's descent, less the recovery that its load counts.
-spec fn held_back_in(step: Step, network: Network, truck: Truck) -> Int {
-  :drive(leg) = step.action else return 0
-  road = network.roads.get(leg.road) else return 0
-  (points, hills) = (road.profile.points, road.profile.hidden.sum())
-  recovery_of(truck, points, hills, leg.is_backward)
-    - sure_recovery_of(truck, points, hills, leg.is_backward, network.truck)
-}
-
-// Returns the recovery that the trip's loads leave out as uncertain, in nanowatt-hours.
-pub fn held_back(steps: [Step], network: Network, truck: Truck) -> i128 {
-  claim result == steps.sum(step => held_back_in(step, network, truck))
-
-  // No road's loss is canceled by another's, and none is made up.
-  claim (result > 0) == steps.any(step => held_back_in(step, network, truck) != 0)
-  claim has_higher_ratio(truck, network.truck) or result == 0
-
-  terrains = measure_roads(network)
-  var total: i128 = 0
-  for step in steps {
-    if step.action is :drive(leg) {
-      drive = leg.terrain(terrains)
-      total += truck.full_recovery(drive) - truck.sure_recovery(drive, network.truck)
-    }
-  }
-
-  total
-}
-
-// Measuring them ahead saves time, since a trip may repeat a long road any number of times.
-fn measure_roads(network: Network) -> List<Terrain> {
-  parallel.map(network.roads, road => road.profile.terrain())
-}
-
-fn Leg.terrain(self, terrains: [Terrain]) -> Terrain {
-  if @is_backward { terrains[@road].reversed() } else { terrains[@road] }
 }
