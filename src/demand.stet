@@ -3,9 +3,9 @@
 import parallel
 import ./battery { Load }
 import ./energy { Truck, has_higher_ratio, milliwatt_hour, model_energy, worst_slope_energy }
-import ./network { Network }
+import ./network { Leg, Network }
 import ./terrain { Point, length_of, total_climb, total_descent }
-import ./trip { Leg, Step }
+import ./trip { Step }
 
 // There's a load for each step. `held_back` is the recovery that they leave out, in nanowatt-hours.
 pub data Demand { loads: List<Load>, held_back: i128 }

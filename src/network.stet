@@ -17,6 +17,9 @@ pub data Road { id: Id, from: Size, to: Size, profile: Profile }
 // for.
 pub data Network { truck: Truck, step: Margin, junctions: List<Junction>, roads: List<Road> }
 
+// A road that's driven one way. `road` is a position in the network's list of roads.
+pub data Leg { road: Size, is_backward: Bool }
+
 // Whether the road starts and finishes at its junctions' heights.
 pub spec fn is_joined(road: Road, junctions: [Junction]) -> Bool {
   road.from < junctions.size

@@ -2,12 +2,10 @@
 // the rest is `road ID` or `charge WH`.
 import ./energy { Charge, max_charge }
 import ./lines { BadEnding, each_line }
-import ./network { Network }
+import ./network { Leg, Network }
 import ./scanner { parse_thousandths }
 import ./survey { Id }
 
-// `road` is a position in the network's list of roads.
-pub data Leg { road: Size, is_backward: Bool }
 pub type Action = drive(Leg) | charge(Charge)
 
 // `junction` is where the step leaves the truck, as a position in the network's list of junctions.
