@@ -4,7 +4,7 @@ import ./battery { Battery }
 import ./breakpoints { Precision }
 import ./energy { Truck, max_charge, max_rate }
 import ./failure { Failure }
-import ./report
+import ./report/numbers { thousandths }
 import ./terrain { max_sample_height }
 
 // Compresses the heights of a road network, without making any road look cheaper to drive.
@@ -96,7 +96,7 @@ pub fn choose_truck(options: Drive, packed_for: Truck) -> Truck fails Failure {
   climb = options.climb?.units else packed_for.climb
   regen = options.regen?.units else packed_for.regen
   if regen >= climb {
-    rates = "{report.thousandths(regen)} and {report.thousandths(climb)}"
+    rates = "{thousandths(regen)} and {thousandths(climb)}"
     fail Failure {
       exit: :cannot_start,
       message: "--regen has to be less than --climb, but on this network they're {rates}",

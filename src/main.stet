@@ -1,4 +1,4 @@
-// roadclimb: the command line, and all the reading and writing of files.
+// roadclimb: the steps of each command, and what has to hold between them.
 import cli
 import io
 import system
@@ -10,7 +10,9 @@ import ./network { Network }
 import ./network_file
 import ./command_line { Command, Drive, Pack, choose_truck }
 import ./output { print_rows, print_summary }
-import ./report
+import ./report/drive_report
+import ./report/pack_report
+import ./report/unpack_report
 import ./saving { save }
 import ./survey
 import ./trip { Step }
@@ -49,26 +51,29 @@ fn pack(input: cli.FileOrDash, options: Pack) fails Failure {
 
   // The report is about the same roads and the same network, and comes after the save.
   claim network.compress.calls.size <= 1
-  claim before report.write_rows(roads, reported, _) {
+  claim before pack_report.write_rows(roads, reported, _) {
     save returned _ and network.compress(roads, _, _) returned reported
   }
 
-  claim before report.summary(roads, reported, size) {
+  claim before pack_report.summary(roads, reported, size) {
     network.compress(roads, _, _) returned reported
       and any save(_, bytes) returned _ { size == bytes.size }
   }
 
-  claim if succeeds { report.write_rows returned _ and report.summary called }
+  claim if succeeds {
+    pack_report.write_rows returned _ and pack_report.summary called
+  }
+
   claim if succeeds { last Stderr.write(_) returned :done }
-  claim before print_summary(text) { report.summary(_, _, _) returned text }
+  claim before print_summary(text) { pack_report.summary(_, _, _) returned text }
 
   surveyed = read_survey(input)
   compressed = network.compress(surveyed, options.to_precision(), options.to_truck())
   file = network_file.encode(compressed)
   save(options.out.path(), file)
 
-  print_rows(print => report.write_rows(surveyed, compressed, print))
-  print_summary(report.summary(surveyed, compressed, file.size))
+  print_rows(print => pack_report.write_rows(surveyed, compressed, print))
+  print_summary(pack_report.summary(surveyed, compressed, file.size))
 }
 
 fn read_survey(input: cli.FileOrDash) -> List<survey.Road> fails Failure {
@@ -92,7 +97,7 @@ fn read_all(input: cli.FileOrDash) -> List<u8> fails Failure {
 
 fn unpack(input: cli.FileOrDash) fails Failure {
   compressed = read_network(input, "unpack")
-  print_rows(print => report.write_listing(compressed, print))
+  print_rows(print => unpack_report.write_listing(compressed, print))
 }
 
 // Returns whether the trip passes.
@@ -112,15 +117,15 @@ fn drive(network_input: cli.FileOrDash, trip_input: cli.FileOrDash, options: Dri
   // An impossible truck is refused before the trip is opened.
   claim before read_trip(_, _) { choose_truck returned _ }
 
-  // The rows, the summary and the answer all come from that one outcome.
+  // The rows, the verdict and the answer all come from that one outcome.
   claim Battery.judge.calls.size <= 1
-  claim before report.write_trip(steps, levels, compressed, _) {
+  claim before drive_report.write_rows(steps, levels, compressed, _) {
     read_trip(_, compressed) returned steps
       and last Battery.judge(_, _, _) returned outcome
       and levels == outcome.levels
   }
 
-  claim before report.trip_summary(steps, outcome, held_back, compressed) {
+  claim before drive_report.verdict(steps, outcome, held_back, compressed) {
     read_trip(_, compressed) returned steps
       and Battery.judge(_, _, _) returned outcome
       and last choose_truck(options, compressed.truck) returned truck
@@ -129,15 +134,15 @@ fn drive(network_input: cli.FileOrDash, trip_input: cli.FileOrDash, options: Dri
   }
 
   claim if succeeds {
-    report.write_trip returned _
-      and report.trip_summary called
+    drive_report.write_rows returned _
+      and drive_report.verdict called
       and any Battery.judge(battery, start, loads) returned _ {
         result == battery.passes(start, loads)
       }
   }
 
   claim if succeeds { last Stderr.write(_) returned :done }
-  claim before print_summary(text) { report.trip_summary(_, _, _, _) returned text }
+  claim before print_summary(text) { drive_report.verdict(_, _, _, _) returned text }
 
   if network_input.path() is none and trip_input.path() is none {
     fail Failure { exit: :cannot_start, message: "NETWORK and TRIP can't both be standard input" }
@@ -150,8 +155,8 @@ fn drive(network_input: cli.FileOrDash, trip_input: cli.FileOrDash, options: Dri
   demand = Demand.of(steps, compressed, truck)
   outcome = battery.judge(options.charge.units, demand.loads)
 
-  print_rows(print => report.write_trip(steps, outcome.levels, compressed, print))
-  print_summary(report.trip_summary(steps, outcome, demand.held_back, compressed))
+  print_rows(print => drive_report.write_rows(steps, outcome.levels, compressed, print))
+  print_summary(drive_report.verdict(steps, outcome, demand.held_back, compressed))
   outcome.first_failure is none
 }
 

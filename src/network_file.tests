@@ -1,7 +1,7 @@
 import codec
 import ./breakpoints { Precision }
 import ./made_up { AnyDistance, AnyHeight, SmallMargin, Strides, network_from, samples_from }
-import ./report
+import ./report/unpack_report
 
 fn example() -> Network {
   network_from("3 10 12 0:5 40:5.3 60:5 100:5 150:9 200.5:7\n4 12 10 0:7 80:5\n")
@@ -98,7 +98,7 @@ test "a forged file is refused, or gives a network that can be driven" (position
 
 fn listing(network: Network) -> List<u8> {
   var text = List<u8>()
-  report.write_listing(network, piece => text.extend(piece))
+  unpack_report.write_listing(network, piece => text.extend(piece))
   text
 }
 

@@ -1,12 +1,11 @@
-// The text that the commands print: what compression did to each road's energy, what a network
-// holds, and how the battery fares on a trip.
+// What pack prints: what compression did to each road's energy, and a summary.
 import parallel
-import ./battery { Level, Outcome }
-import ./energy { Truck, backward_energy, forward_energy, milliwatt_hour }
-import ./network { Network }
-import ./survey
-import ./terrain { Terrain }
-import ./trip { Step }
+import ../energy { Truck, backward_energy, forward_energy }
+import ../network { Network }
+import ../survey
+import ../terrain { Terrain }
+import ./numbers { metres, watt_hours_rounded_up }
+import ./pieces { in_pieces }
 
 // Energies are in nanowatt-hours.
 data Estimate { surveyed: i128, compressed: i128 }
@@ -59,7 +58,9 @@ fn add_row(edit text: Text, truck: Truck, surveyed: survey.Road, road: network.R
   text.add("{road.profile.points.size},{metres(road.profile.hidden.sum())}")
   comparison = compare(truck, surveyed, road)
   for estimate in [comparison.forward, comparison.backward] {
-    text.add(",{watt_hours(estimate.compressed)},{watt_hours(estimate.extra())}")
+    text.add(
+      ",{watt_hours_rounded_up(estimate.compressed)},{watt_hours_rounded_up(estimate.extra())}"
+    )
   }
 
   text.push('\n')
@@ -89,8 +90,8 @@ pub fn summary(surveyed: [survey.Road], network: Network, file_size: Int) -> Tex
 }
 
 fn total_line(direction: Str, total: Estimate) -> Text {
-  extra = "{watt_hours(total.extra())} Wh more than the samples give"
-  "{direction}: {watt_hours(total.compressed)} Wh, which is {extra}"
+  extra = "{watt_hours_rounded_up(total.extra())} Wh more than the samples give"
+  "{direction}: {watt_hours_rounded_up(total.compressed)} Wh, which is {extra}"
 }
 
 // Adds up the estimates for driving every road once.
@@ -159,122 +160,4 @@ fn largest_shift(surveyed: [survey.Road], network: Network) -> Shift? {
   }
 
   largest
-}
-
-// Writes all that the network holds, and the energy that it gives for each road.
-pub fn write_listing<E>(network: Network, print: fn([u8]) fails E) fails E {
-  truck = network.truck
-  print("truck flat {thousandths(truck.flat)} climb {thousandths(truck.climb)}")
-  print(" regen {thousandths(truck.regen)}\nstep {metres(network.step)}\n")
-  for junction in network.junctions { print("junction {junction.id} {metres(junction.height)}\n") }
-
-  pieces =
-    in_pieces(network.roads.size, (i, edit text) => add_road(edit text, network.roads[i], network))
-  for piece in pieces { print(piece) }
-}
-
-fn add_road(edit text: Text, road: network.Road, network: Network) {
-  drive = road.profile.terrain()
-  text.add("road {road.id} {network.junctions[road.from].id} {network.junctions[road.to].id}")
-  text.add(" forward {watt_hours(network.truck.energy(drive))}")
-  text.add(" backward {watt_hours(network.truck.energy(drive.reversed()))}")
-  for i, point in road.profile.points {
-    text.add(" {metres(point.distance)}:{metres(point.height)}")
-    if road.profile.hidden.get(i) is some(hills) and hills > 0 { text.add(" ~{metres(hills)}") }
-  }
-
-  text.push('\n')
-}
-
-// Writes a row of CSV for each step.
-pub fn write_trip<E>(steps: [Step], levels: [Level], network: Network, print: fn([u8]) fails E)
-    fails E {
-  require steps.size == levels.size
-
-  print("road,junction,distance_m,lowest_wh,charge_wh\n")
-  var distance = 0
-  for i, step in steps {
-    if step.action is :drive(leg) {
-      distance += network.roads[leg.road].profile.finish().distance
-    }
-
-    print("{road_name(step, network)},{network.junctions[step.junction].id},{metres(distance)},")
-    print("{charge_held(levels[i].lowest)},{charge_held(levels[i].charge)}\n")
-  }
-}
-
-// `held_back` is in nanowatt-hours.
-pub fn trip_summary(steps: [Step], outcome: Outcome, held_back: i128, network: Network) -> Text {
-  lowest = charge_held(outcome.levels[outcome.lowest_road].lowest)
-  var lines: List<Text> = [
-    "lowest charge: {lowest} Wh, on road {road_name(steps[outcome.lowest_road], network)}",
-    match outcome.needed {
-      some(needed) => "needs {thousandths(needed)} Wh at the start"
-      none => "no starting charge is enough"
-    },
-  ]
-
-  if outcome.first_failure is some(i) {
-    lines.push("below the reserve on road {road_name(steps[i], network)}, line {steps[i].line}")
-  }
-
-  if held_back > 0 {
-    advice = "pack for this truck to count more of it"
-    lines.push("held back {watt_hours(held_back)} Wh of recovery: {advice}")
-  }
-
-  lines.join("\n")
-}
-
-fn road_name(step: Step, network: Network) -> Text {
-  match step.action {
-    :drive(leg) => "{network.roads[leg.road].id}"
-    :charge(_) => "charge"
-  }
-}
-
-const items_per_piece = 1024
-
-// Writes the text for items 0 to count - 1 on all cores, and returns it in order.
-fn in_pieces(count: Size, add: pure fn(Int, edit Text)) -> List<Text> {
-  parallel.filled_by(count.ceil_div(items_per_piece), piece => {
-    var text = ""
-    first = piece * items_per_piece
-    for i in first..min(first + items_per_piece, count) { add(i, edit text) }
-    text
-  })
-}
-
-fn metres(millimetres: Int) -> Text { thousandths(millimetres) }
-
-// Rounds up to a thousandth, so that even the printed estimate isn't too hopeful.
-fn watt_hours(nanowatt_hours: i128) -> Text {
-  thousandths(-(-nanowatt_hours).floor_div(milliwatt_hour))
-}
-
-// Rounds down, for the same reason.
-fn charge_held(nanowatt_hours: i128) -> Text {
-  thousandths(nanowatt_hours.floor_div(milliwatt_hour))
-}
-
-pub fn thousandths(count: i128) -> Text {
-  size = count.abs()
-  "{if count < 0 { "-" } else { "" }}{size / 1000}.{Int(size % 1000).zero_pad(3)}"
-}
-
-test watt_hours {
-  0                => "0.000"
-  1                => "0.001"
-  1_250_000_000    => "1.250"
-  -1_999_999       => "-0.001"
-  -999_999         => "0.000"
-  i128.max_value() => "170141183460469231731687303715.885"
-}
-
-test charge_held {
-  999_999       => "0.000"
-  1_250_000_000 => "1.250"
-  -1            => "-0.001"
-  -1_000_000    => "-0.001"
-  -1_000_001    => "-0.002"
 }
