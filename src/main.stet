@@ -4,11 +4,11 @@ import io
 import system
 import unix { Stderr }
 import ./battery { Battery }
+import ./command_line { Command, Drive, Pack, choose_truck }
 import ./demand { Demand, are_loads_of }
 import ./failure { Exit, Failure }
 import ./network { Network }
 import ./network_file
-import ./command_line { Command, Drive, Pack, choose_truck }
 import ./output { print_rows, print_summary }
 import ./report/drive_report
 import ./report/pack_report
@@ -20,13 +20,30 @@ import ./trip { Step }
 // Only pack changes a file, and only by a save.
 claim never uses files except [files.read, pack]
 
-// io.save writes some paths in place, so it's only for what isn't a file, and keeps no network.
+// io.save writes some paths in place, so it's only used on what isn't a file, such as a terminal.
 claim before io.save(path, _, _) {
   last io.stat(path) returned found and found is some(place) and place.kind is not :file
 }
 
 // Only a refusal's message may be lost unnoticed.
 claim never uses Log except [cli.report, io.report, print_summary]
+
+fn main() -> u8 {
+  command = cli.read<Command>("roadclimb") catch e { return cli.report(e) }
+  {
+    match command {
+      :pack(input, options) => pack(input, options)
+      :unpack(input) => unpack(input)
+      :drive(network_input, trip_input, options) => {
+        if not drive(network_input, trip_input, options) { return Exit.trip_fails.code }
+      }
+    }
+  } catch failure {
+    return io.report(failure.exit.code, "roadclimb: {system.unquoted_line(failure.message)}")
+  }
+
+  0
+}
 
 fn pack(input: cli.FileOrDash, options: Pack) fails Failure {
   claim never uses files except [files.read, save]
@@ -74,25 +91,6 @@ fn pack(input: cli.FileOrDash, options: Pack) fails Failure {
 
   print_rows(print => pack_report.write_rows(surveyed, compressed, print))
   print_summary(pack_report.summary(surveyed, compressed, file.size))
-}
-
-fn read_survey(input: cli.FileOrDash) -> List<survey.Road> fails Failure {
-  survey.read(io.reader_or_stdin(input.path())) catch e {
-    fail Failure { exit: if e is io.Error(_) { :cannot_start } else { :bad_input }, message: "{e}" }
-  }
-}
-
-// `purpose` is for the message, as in "can't unpack FILE".
-fn read_network(input: cli.FileOrDash, purpose: Str) -> Network fails Failure {
-  network_file.decode(read_all(input)) catch network_file.Damaged(e) {
-    fail Failure { exit: :bad_input, message: "can't {purpose} {input}: {e}" }
-  }
-}
-
-fn read_all(input: cli.FileOrDash) -> List<u8> fails Failure {
-  io.reader_or_stdin(input.path()).read_all() catch e {
-    fail Failure { exit: :cannot_start, message: "{e}" }
-  }
 }
 
 fn unpack(input: cli.FileOrDash) fails Failure {
@@ -160,24 +158,26 @@ fn drive(network_input: cli.FileOrDash, trip_input: cli.FileOrDash, options: Dri
   outcome.first_failure is none
 }
 
+fn read_survey(input: cli.FileOrDash) -> List<survey.Road> fails Failure {
+  survey.read(io.reader_or_stdin(input.path())) catch e {
+    fail Failure { exit: if e is io.Error(_) { :cannot_start } else { :bad_input }, message: "{e}" }
+  }
+}
+
+// `purpose` is for the message, as in "can't unpack FILE".
+fn read_network(input: cli.FileOrDash, purpose: Str) -> Network fails Failure {
+  network_file.decode(read_all(input)) catch network_file.Damaged(e) {
+    fail Failure { exit: :bad_input, message: "can't {purpose} {input}: {e}" }
+  }
+}
+
 fn read_trip(input: cli.FileOrDash, compressed: Network) -> List<Step> fails Failure {
   text = read_all(input)
   trip.read(text, compressed) catch e { fail Failure { exit: :bad_input, message: "{e}" } }
 }
 
-fn main() -> u8 {
-  command = cli.read<Command>("roadclimb") catch e { return cli.report(e) }
-  {
-    match command {
-      :pack(input, options) => pack(input, options)
-      :unpack(input) => unpack(input)
-      :drive(network_input, trip_input, options) => {
-        if not drive(network_input, trip_input, options) { return Exit.trip_fails.code }
-      }
-    }
-  } catch failure {
-    return io.report(failure.exit.code, "roadclimb: {system.unquoted_line(failure.message)}")
+fn read_all(input: cli.FileOrDash) -> List<u8> fails Failure {
+  io.reader_or_stdin(input.path()).read_all() catch e {
+    fail Failure { exit: :cannot_start, message: "{e}" }
   }
-
-  0
 }
