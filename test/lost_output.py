@@ -22,6 +22,10 @@ def open_stream(name, way, size):
     return os.open({"discarded": "/dev/null", "full": "/dev/full"}.get(way, name), os.O_WRONLY | os.O_APPEND)
 
 
+def as_in_a_shell(code):
+    return 141 if code == -signal.SIGPIPE else code
+
+
 def run(command, ways, sizes=(0, 0)):
     """Returns the exit code as a shell gives it, and what's in the two streams' files."""
 
@@ -36,7 +40,7 @@ def run(command, ways, sizes=(0, 0)):
     code = subprocess.run(arguments, stdout=stdout, stderr=stderr, preexec_fn=prepare).returncode
     os.close(stdout)
     os.close(stderr)
-    return 141 if code == -signal.SIGPIPE else code, [Path("out").read_bytes(), Path("err").read_bytes()]
+    return as_in_a_shell(code), [Path("out").read_bytes(), Path("err").read_bytes()]
 
 
 rates = "--flat=1000 --climb=125 --regen=75"
@@ -48,6 +52,7 @@ for command, own_code in [
     ("unpack net", 0),
     (f"{drive} --charge=1000", 0),
     (f"{drive} --charge=1000 --regen=100", 0),
+    (f"{drive} --charge=1000 --reserve=1000", 4),
     (f"{drive} --charge=0", 4),
     (f"{drive} --charge=0 --regen=100", 4),
     (f"{drive} --charge=1001", 2),
@@ -70,3 +75,18 @@ for command, own_code in [
             assert code == own_code, case
             assert all(got == output for way, got, output in zip(ways, arrived, whole) if way == "file"), case
         assert "saved" not in command or Path("saved").read_bytes() == Path("net").read_bytes(), case
+
+# A reader that stops partway through a long output, as head does, ends any command quietly. The network has
+# been saved by then, so the other two can read it.
+Path("many").write_text("".join(f"{i} 1 2 0:0 5:0\n" for i in range(1, 50_001)))
+Path("laps").write_text("start 1\n" + 50_000 * "road 1\n")
+for command, beginning in [
+    (f"pack many -o early {rates}", b"road,"),
+    ("unpack early", b"truck "),
+    ("drive early laps --battery=1000 --charge=1000", b"road,"),
+]:
+    arguments = [os.environ["PROGRAM"], *command.split()]
+    with subprocess.Popen(arguments, stdout=subprocess.PIPE, stderr=subprocess.PIPE) as process:
+        assert process.stdout.readline().startswith(beginning), command
+        process.stdout.close()
+        assert process.stderr.read() == b"" and as_in_a_shell(process.wait()) == 141, command

@@ -166,7 +166,7 @@ def doubtful_recovery(truck, packed_for, points, hills):
 
 
 def estimated_levels(truck, packed_for, profiles, steps, capacity, charge):
-    """The ticket's rule for each step's lowest, and the charge after it."""
+    """Each step's lowest and the charge after it, by the formulas for a trip in README.md."""
     for road, how, _ in steps:
         if road == "charge":
             lowest, charge = charge, min(capacity, charge + how)

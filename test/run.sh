@@ -10,49 +10,6 @@ grep -qx '1,200.000,3,2,0.500,225.000,0.000,225.000,0.000' report
 pack - -o redirected < roads > report
 cmp net redirected
 
-# However the samples arrive, they aren't written over.
-cp roads original
-keeps_the_samples() {
-  code=0
-  pack "$1" -o roads 2> errors || code=$?
-  [ "$code" = 2 ]
-  grep -q 'would overwrite' errors
-  cmp roads original
-}
-
-keeps_the_samples - < roads
-keeps_the_samples - <> roads
-cat roads | keeps_the_samples -
-{ read -r _ && keeps_the_samples -; } < roads
-
-# The network isn't mixed with the report.
-code=0
-pack roads -o /dev/stdout > mixed 2> errors || code=$?
-[ "$code" = 2 ]
-[ ! -s mixed ]
-grep -q 'is also where the report goes' errors
-
-# A network that's named by a descriptor can't be replaced all at once, so it's left as it is. The
-# limit on a file's size stands in for a full disk.
-seq 2000 | awk '{ print $1, $1, $1 + 1, "0:" $1 % 97, "100:" ($1 + 1) % 97 }' > chain
-pack chain -o held > report
-cp held before
-keeps_the_network() {
-  code=0
-  (trap '' XFSZ; ulimit -f 1; pack chain -o "$1" > report 2> errors) || code=$?
-  cmp held before
-  [ "$code" = 2 ]
-  [ ! -s report ]
-  grep -q "give the file's own name" errors
-}
-
-keeps_the_network /dev/fd/3 3<> held
-keeps_the_network /dev/stdin < held
-
-# The report can be had without the file.
-pack roads -o /dev/null > report
-grep -q '^1,200.000,' report
-
 # One line that's several times the size of a batch.
 awk 'BEGIN {
   printf "1 1 2 0:0 5:0\n2 2 3"
@@ -100,53 +57,10 @@ sed 's/^/# /' late | pack - -o net 2> errors || code=$?
 grep -q 'no roads' errors
 cmp net before
 
-# Output that can't be written is an error, for both commands.
-ln -s circular circular
-code=0
-pack roads -o circular 2> errors || code=$?
-[ "$code" = 3 ]
-code=0
-pack roads -o net > /dev/full 2> errors || code=$?
-[ "$code" = 3 ]
-code=0
-"$PROGRAM" unpack net > /dev/full 2> errors || code=$?
-[ "$code" = 3 ]
-
-# A reader that stops early ends either command quietly, and the network has been saved by then.
-head -n 50000 late > many
-{ pack many -o early 2> errors || echo $? > code; } | head -n 1 > report
-[ "$(cat code)" = 141 ]
-[ ! -s errors ]
-rm code
-{ "$PROGRAM" unpack early 2> errors || echo $? > code; } | head -n 1 > listing
-[ "$(cat code)" = 141 ]
-[ ! -s errors ]
-grep -q '^truck ' listing
-
-# drive's verdict comes after its rows, and lost rows matter more than a trip that fails.
-drive() { "$PROGRAM" drive --battery 1000 --charge 1000 "$@"; }
-printf 'start 10\nroad 1\n' > trip
-drive net trip > both 2>&1
-[ "$(sed -n 2p both)" = '1,11,200.000,737.500,737.500' ]
-[ "$(sed -n 3p both)" = 'lowest charge: 737.500 Wh, on road 1' ]
-code=0
-drive net trip --reserve 1000 > /dev/full 2> errors || code=$?
-[ "$code" = 3 ]
-
-# So does a lost verdict. A lost summary is an error too, though the network has been saved by then.
-for reserve in 0 1000; do
-  code=0
-  drive net trip --reserve "$reserve" > report 2> /dev/full || code=$?
-  [ "$code" = 3 ]
-done
-code=0
-pack roads -o unreported > report 2> /dev/full || code=$?
-[ "$code" = 3 ]
-cmp net unreported
-
 # A road with very many breakpoints isn't measured again each time that it's driven.
 pack long_line -o bends --step 0.001 --tolerance 0.001 > report
 grep -q '^2,2000000.000,2000001,2000001,' report
+drive() { "$PROGRAM" drive --battery 1000 --charge 1000 "$@"; }
 awk 'BEGIN { print "start 2"; for (i = 0; i < 1000000; i++) print "road 2" }' > laps
 code=0
 drive bends laps > report 2> errors || code=$?
@@ -155,7 +69,6 @@ drive bends laps > report 2> errors || code=$?
 # Each pass costs 14,500,000 Wh and recovers 7,500,000, except the first, which starts full.
 [ "$(tail -n 1 report)" = '2,2,2000000000000.000,-7000014999000.000,-7000007499000.000' ]
 
-rm code
 { drive bends laps 2> errors || echo $? > code; } | head -n 1 > report
 [ "$(cat code)" = 141 ]
 [ ! -s errors ]

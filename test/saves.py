@@ -2,7 +2,7 @@
 """Names one file as --out in many ways, and saves with and without room for the network.
 
 However it's named, the file has to end up as it was or as the whole new network, and a reader that
-already has it open has to go on seeing the old one.
+already has it open has to go on seeing the old one. A file of samples has to be left as it is.
 """
 import itertools
 import os
@@ -15,11 +15,11 @@ from pathlib import Path
 Path("roads").write_text("".join(f"{i} {i} {i + 1} 0:{i % 97} 100:{(i + 1) % 97}\n" for i in range(50)))
 
 
-def pack(out, *options, has_room=True, **how):
+def pack(out, *options, roads="roads", has_room=True, **how):
     def fill_the_disk():
         resource.setrlimit(resource.RLIMIT_FSIZE, (20, 20))
 
-    command = [os.environ["PROGRAM"], "pack", "roads", "-o", out, "--flat=1", "--climb=2", "--regen=1", *options]
+    command = [os.environ["PROGRAM"], "pack", roads, "-o", out, "--flat=1", "--climb=2", "--regen=1", *options]
     return subprocess.run(command, capture_output=True, preexec_fn=None if has_room else fill_the_disk, **how)
 
 
@@ -62,9 +62,9 @@ def check_folder(folder):
 
     for has_room in False, True:
         for outs, codes in (by_name, SAVED), (by_descriptor, REFUSED):
-            for out, before in itertools.product(outs, [old, b""]):
+            for out, before, mode in itertools.product(outs, [old, b""], ["r+b", "rb"]):
                 file.write_bytes(before)
-                with open(file, "r+b") as opened:
+                with open(file, mode) as opened:
                     check(file, before, out, has_room, [os.dup2(opened.fileno(), FILE), FOLDER], codes)
 
         # Nor is a new file left with part of a network.
@@ -86,7 +86,17 @@ screen, terminal = pty.openpty()
 assert pack(os.ttyname(terminal)).stdout == report
 assert os.read(screen, 1) == new[:1]
 
-# A pipe, or a place that doesn't exist, is output that can't be written.
+# A pipe, a circular link or a place that doesn't exist is output that can't be written.
 _, pipe = os.pipe()
-for out in f"/dev/fd/{pipe}", "/dev/fd/99", "/dev/gone/net", "gone/":
+Path("circular").symlink_to("circular")
+for out in f"/dev/fd/{pipe}", "circular", "/dev/fd/99", "/dev/gone/net", "gone/":
     assert pack(out, pass_fds=[pipe]).returncode == 3, out
+
+# However the samples reach standard input, they aren't written over.
+samples = Path("roads").read_bytes()
+with open("roads", "rb") as read_only, open("roads", "r+b") as writable, open("roads", "rb", 0) as partly_read:
+    partly_read.readline()
+    for how in {"stdin": read_only}, {"stdin": writable}, {"stdin": partly_read}, {"input": samples}:
+        done = pack("roads", roads="-", **how)
+        assert done.returncode == 2 and b"would overwrite" in done.stderr, (how, done)
+        assert Path("roads").read_bytes() == samples, how

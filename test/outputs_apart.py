@@ -37,4 +37,14 @@ for stdout, stderr in itertools.product(["a", "b", "pipe", "nowhere"], repeat=2)
                 assert name != place or contents == network, case
             else:
                 assert code == 2 and place != "nowhere" and place in (stdout, stderr), case
-                assert contents.startswith(b"roadclimb: ") if name == stderr else not contents, case
+                refusal = b"roadclimb: --out is also where the report goes\n"
+                assert contents == (refusal if name == stderr else b""), case
+
+# Where drive's two outputs share a file, the verdict comes after the rows.
+rates = ["--flat=1000", "--climb=125", "--regen=75"]
+subprocess.run([os.environ["PROGRAM"], "pack", "roads", "-o", "net", *rates], capture_output=True, check=True)
+with open("both", "wb") as both:
+    command = [os.environ["PROGRAM"], "drive", "net", "-", "--battery=1000", "--charge=1000"]
+    subprocess.run(command, input=b"start 10\nroad 1\n", stdout=both, stderr=both, check=True)
+rows_and_verdict = Path("both").read_text().splitlines()
+assert rows_and_verdict[1:3] == ["1,11,200.000,737.500,737.500", "lowest charge: 737.500 Wh, on road 1"]
