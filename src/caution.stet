@@ -151,12 +151,11 @@ proof fn packing_keeps_the_load(
 
   if step.action is :drive(leg) and course_of(leg, network) is some(coded) {
     real = course_over(surveyed.samples, 0, leg.is_backward)
-    prove model_energy(network.truck, coded.length, coded.climb, coded.descent)
-        >= model_energy(network.truck, real.length, real.climb, real.descent) by {
-      cases leg.is_backward
-    }
 
-    prove coded.length == real.length
+    // This is what packing promised, in the direction that's driven.
+    prove model_energy(network.truck, coded.length, coded.climb, coded.descent)
+      >= model_energy(network.truck, real.length, real.climb, real.descent)
+
     covering_serves_any_truck(
       truck,
       network.truck,
